@@ -1,0 +1,128 @@
+// Text keys that always leave room between neighbors.
+//
+// A key is like the digits of a fraction in base 26, from a for 0 to z for 25, and keys sort by
+// their bytes. No key ends in a, since nothing would fit between "b" and "ba".
+
+pub type Key { pub readonly letters: List<u8> }
+  claim is_key(@letters)
+
+pub spec fn is_letters(bytes: [u8]) -> Bool {
+  every byte in bytes { 'a' <= byte <= 'z' }
+}
+
+pub spec fn is_key(bytes: [u8]) -> Bool {
+  bytes.size > 0 and is_letters(bytes) and bytes[bytes.size - 1] != 'a'
+}
+
+pub Key is Shown {
+  fn text(self) -> Text { @letters.utf8() else panic("a key is ASCII") }
+}
+
+pub Key is FromText {
+  misfit = "must be letters from a to z, and not end in a"
+
+  fn read(text: Str) -> Key? {
+    claim (result is not none) == is_key(text.bytes)
+    claim if result is some(key) { key.letters == text.bytes }
+
+    last = try text.bytes.last()
+    if last == 'a' or not text.bytes.all(byte => byte is 'a'..='z') { return none }
+    Key { letters: copy text.bytes }
+  }
+}
+
+// A key for a note that's dropped between two others. At an end, a neighbor is none.
+pub fn between(previous: read Key?, next: read Key?) -> Key {
+  require if previous is some(low) and next is some(high) { low.letters < high.letters }
+
+  // There's always room.
+  claim if previous is some(low) { low.letters < result.letters }
+  claim if next is some(high) { result.letters < high.letters }
+  claim terminates
+
+  letters = match (previous, next) {
+    (some(low), some(high)) => inside(low.letters, high.letters)
+    (some(low), none) => above(low.letters)
+    (none, some(high)) => below(high.letters)
+    (none, none) => above([])
+  }
+
+  Key { letters }
+}
+
+fn inside(low: [u8], high: [u8]) -> List<u8> {
+  proved require is_key(low), is_key(high), low < high
+  claim is_key(result) and low < result < high
+
+  var at = 0
+  while at < low.size and low[at] == high[at] {
+    invariant at <= low.size and at < high.size and low[..at] == high[..at]
+
+    proof less_past(low, high, at + 1)
+    at += 1
+  }
+
+  proof less_past(low, high, at)
+
+  if at == low.size {
+    letters = joined(low, below(high[at..]))
+    proof less_past(letters, high, at)
+    return letters
+  }
+
+  if high[at] - low[at] > 1 { return joined(low[..at], [halfway(low[at], high[at])]) }
+  if high.size > at + 1 {
+    proof less_past(high[..at + 1], high, at + 1)
+    return copy high[..at + 1]
+  }
+
+  joined(low[..at + 1], above(low[at + 1..]))
+}
+
+// Halving alone would add a letter for every few notes that are appended. So once a key begins
+// with n z's, the n + 1 letters after them are a counter, and a run of appends makes keys grow only
+// with the logarithm of its length.
+fn above(low: [u8]) -> List<u8> {
+  proved require is_letters(low)
+  claim is_key(result) and low < result
+
+  run = leading(low, 'z')
+  if run == 0 { return [halfway(low.first() else 'a', 'z' + 1)] }
+
+  var counter = padded(low, 2 * run + 1, 'a')
+  at = counter.find_last_where(letter => letter != 'z') else panic("the run of z's has ended")
+  counter[at] += 1
+  counter.truncate(at + 1)
+  proof less_past(low, counter, min(at, low.size))
+  counter
+}
+
+// The mirror of `above`, which counts down after a run of a's.
+fn below(high: [u8]) -> List<u8> {
+  proved require is_key(high)
+  claim is_key(result) and result < high
+
+  if high[0] > 'b' { return [halfway('a', high[0])] }
+
+  width = 2 * leading(high, 'a') + 1
+  at = high.first_items(width).find_last_where(letter => letter != 'a')
+    else panic("the run of a's has ended")
+  var counter = padded(high[..at + 1], width, 'z')
+  counter[at] -= 1
+  if counter[width - 1] == 'a' { counter.push('z') }
+  counter
+}
+
+fn halfway(low: u8, high: u8) -> u8 { low + (high - low) / 2 }
+
+// How many times `letter` is repeated at the start.
+fn leading(letters: [u8], letter: u8) -> Size {
+  letters.find_where(other => other != letter) else letters.size
+}
+
+// The letters, cut or filled to exactly this width.
+fn padded(letters: [u8], width: Size, fill: u8) -> List<u8> {
+  List.filled_by(width, at => letters.get(at) else fill)
+}
+
+fn joined(start: [u8], end: [u8]) -> List<u8> { concat([start, end]) }

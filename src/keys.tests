@@ -1,0 +1,70 @@
+fn key(text: Str) -> Key { Key.read(text) else panic("that's a key") }
+
+// An empty text stands for no neighbor.
+fn text_between(previous: Str, next: Str) -> Text {
+  "{between(Key.read(previous), Key.read(next))}"
+}
+
+test "only letters that don't end in a are a key" {
+  expect "{key("anz")}" == "anz"
+  expect Key.read(each("", "a", "na", "N", "n1", "é", " n")) is none
+}
+
+test "a key goes halfway while there's room" {
+  expect text_between("", "") == "n"
+  expect text_between("n", "") == "t"
+  expect text_between("", "n") == "g"
+  expect text_between("bc", "bg") == "be"
+}
+
+test "adjacent keys get a longer one" {
+  expect text_between("b", "c") == "bn"
+  expect text_between("b", "bb") == "baz"
+  expect text_between("", "b") == "az"
+  expect text_between("z", "") == "zab"
+}
+
+expect text_between("bzz", "cb") == "c"
+
+// The letters at the ends of the alphabet are the ones that carry and borrow.
+fn short_keys() -> List<Key> {
+  var texts: List<Text> = [""]
+  for _ in 0..4 {
+    texts = [""] + texts.flat_map(text => ["a", "b", "c", "y", "z"].map(letter => "{text}{letter}"))
+  }
+
+  texts.sorted().filter_map(text => Key.read(text))
+}
+
+test "there's room between any two short keys, and beyond them" {
+  all = short_keys()
+  for at, low in all {
+    expect text_between("", "{low}") < "{low}" < text_between("{low}", "")
+    for high in all[at + 1..] {
+      middle = "{between(low, high)}"
+      expect "{low}" < middle < "{high}" and Key.read(middle) is not none
+    }
+  }
+}
+
+test "5,000 notes in a row stay short, at an end or in a gap" {
+  var last = key("n"), first = key("n"), rising = key("b"), falling = key("c")
+  for _ in 0..5000 {
+    last = between(last, none)
+    first = between(none, first)
+    rising = between(rising, key("c"))
+    falling = between(key("b"), falling)
+    expect last.letters.size <= 5 and first.letters.size <= 6
+    expect rising.letters.size <= 6 and falling.letters.size <= 7
+  }
+}
+
+test "a zigzag into one gap adds a letter for every four notes" {
+  var low = key("b"), high = key("c")
+  for _ in 0..500 {
+    low = between(low, high)
+    high = between(low, high)
+  }
+
+  expect high.letters.size == 1 + 1000 / 4
+}
