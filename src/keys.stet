@@ -39,6 +39,7 @@ pub fn between(previous: read Key?, next: read Key?) -> Key {
   claim if previous is some(low) { low.letters < result.letters }
   claim if next is some(high) { result.letters < high.letters }
   claim terminates
+  claim never panics
 
   letters = match (previous, next) {
     (some(low), some(high)) => inside(low.letters, high.letters)
