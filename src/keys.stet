@@ -31,9 +31,13 @@ pub Key is FromText {
   }
 }
 
+pub fn in_order(previous: read Key?, next: read Key?) -> Bool {
+  if previous is some(low) and next is some(high) { low.letters < high.letters } else { true }
+}
+
 // A key for a note that's dropped between two others. At an end, a neighbor is none.
 pub fn between(previous: read Key?, next: read Key?) -> Key {
-  require if previous is some(low) and next is some(high) { low.letters < high.letters }
+  require in_order(previous, next)
 
   // There's always room.
   claim if previous is some(low) { low.letters < result.letters }
