@@ -131,3 +131,72 @@ fn padded(letters: [u8], width: Size, fill: u8) -> List<u8> {
 }
 
 fn joined(start: [u8], end: [u8]) -> List<u8> { concat([start, end]) }
+
+// Keys for a whole list. They all have the same size, and equal gaps. They use only the 25 letters
+// from b to z, so none ends in a.
+pub fn spread(count: Size) -> List<Key> {
+  claim result.size == count
+  claim every j in 0..count {
+    every i in 0..j { result[i].letters < result[j].letters }
+  }
+
+  if count == 0 { return [] }
+  var width = 1, capacity = 25
+  while capacity < count {
+    invariant width >= 1 and capacity == 25.power(width)
+
+    width += 1
+    capacity *= 25
+  }
+
+  stride = capacity / count
+  var keys = List<Key>()
+  for at in 0..count {
+    invariant keys.size == at
+    invariant every j in 0..at {
+      every i in 0..j { keys[i].letters < keys[j].letters }
+    }
+
+    invariant if at > 0 {
+      keys[at - 1].letters == digits((at - 1) * stride + stride / 2, width)
+    }
+
+    if at > 0 {
+      proof numerals_rise((at - 1) * stride + stride / 2, at * stride + stride / 2, width)
+    }
+
+    keys.push(Key { letters: numeral(at * stride + stride / 2, width) })
+  }
+
+  keys
+}
+
+// Writes a number in base 25, from b for 0 to z for 24.
+fn numeral(number: Int, width: Int) -> List<u8> {
+  require number >= 0, width >= 0
+  claim result.size == width and result == digits(number, width)
+  claim every letter in result { 'b' <= letter <= 'z' }
+
+  if width == 0 { return [] }
+  numeral(number / 25, width - 1) + ['b' + u8(number % 25)]
+}
+
+spec fn digits(number: Int, width: Int) -> [u8] {
+  claim result.size == max(width, 0)
+
+  if width <= 0 { return [] }
+  digits(number / 25, width - 1) + ['b' + u8(number.floor_mod(25))]
+}
+
+proof fn numerals_rise(low: Int, high: Int, width: Int) {
+  require width >= 0, 0 <= low < high < 25.power(width)
+  claim digits(low, width) < digits(high, width)
+  decreases width
+
+  if low / 25 < high / 25 {
+    numerals_rise(low / 25, high / 25, width - 1)
+    less_before(digits(low, width), digits(high, width), width - 1)
+  } else {
+    less_past(digits(low, width), digits(high, width), width - 1)
+  }
+}

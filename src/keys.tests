@@ -68,3 +68,13 @@ test "a zigzag into one gap adds a letter for every four notes" {
 
   expect high.letters.size == 1 + 1000 / 4
 }
+
+expect spread(0).is_empty()
+expect spread(3).map(made => "{made}") == ["f", "n", "v"]
+
+test "spread keys rise, and take another letter only when they need one" {
+  (count, width) = each((1, 1), (25, 1), (26, 2), (625, 2), (626, 3))
+  texts = spread(count).map(made => "{made}")
+  expect texts.size == count and texts.all(text => text.size == width)
+  expect texts.is_sorted() and Set.of(texts).size == count
+}
