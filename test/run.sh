@@ -3,3 +3,8 @@
 set -eu
 
 test "$("$PROGRAM" between --after b --before c)" = bn
+
+printf 'id,position\nzoo,2048\nmilk,1024\nbank,2048\n' > old.csv
+printf 'id,key\nmilk,f\nzoo,n\nbank,v\n' > expected
+"$PROGRAM" convert old.csv > out
+diff expected out

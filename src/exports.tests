@@ -1,0 +1,23 @@
+test "columns are found by name, and ids may be quoted" {
+  expect read_positions("position,title,id\r\n 1.5,Milk,\"a,b\"\r\n-2e3,Eggs,c\r\n")
+    == [Row { id: "a,b", position: 1.5 }, Row { id: "c", position: -2000.0 }]
+}
+
+expect read_positions("id,position\n").is_empty()
+
+test "a position that has no place in an order is refused" {
+  position = each("", "NaN", "inf", "1e999", "first")
+  expect read_positions("id,position\na,1\nb,{position}\n") fails BadExport {
+    line: 3,
+    problem: "the position isn't a finite number",
+  }
+}
+
+test "a damaged export is refused with its line" {
+  expect read_positions(each("", "a,1\n", "id,key\n")) fails BadExport { line: 1, .. }
+  expect read_positions("id,position\na,1\na,2\n") fails BadExport { line: 3, .. }
+  expect read_positions("id,position\n" + each(",1", "a", "a,1,2", "\"a,1")) fails BadExport {
+    line: 2,
+    ..,
+  }
+}
