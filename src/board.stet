@@ -1,6 +1,8 @@
 // Notes in the order of their text keys.
 import ./keys { Key }
 import ./old_board { OldBoard }
+import ./sessions { Edit, Spot }
+import ./steps { Step, stepped }
 
 pub data Note { id: Text, key: Key }
 
@@ -22,4 +24,122 @@ pub fn Board.converted(original: OldBoard) -> Board {
   Board {
     notes: List.filled_by(spread.size, at => Note { id: original.notes[at].id, key: spread[at] }),
   }
+}
+
+pub type Refusal = missing(Text) | duplicate(Text) | beside_itself(Text)
+
+pub Refusal is Shown {
+  fn text(self) -> Text {
+    match self {
+      :missing(id) => "there's no note {id}"
+      :duplicate(id) => "there's already a note {id}"
+      :beside_itself(id) => "{id} can't go beside itself"
+    }
+  }
+}
+
+pub spec fn Board.ids(self) -> [Text] { @notes.map(note => note.id) }
+
+spec fn Board.others(self, id: Str) -> [Note] { @notes.filter(note => note.id != id) }
+
+spec fn Board.has(self, id: Str) -> Bool {
+  any note in @notes { note.id == id }
+}
+
+spec fn Board.has_spot(self, id: Str, spot: Spot) -> Bool {
+  match spot {
+    :first | :last => true
+    :after(anchor) | :before(anchor) => anchor != id and @has(anchor)
+  }
+}
+
+spec fn Board.allows(self, change: Edit) -> Bool {
+  match change.action {
+    :add(spot) => not @has(change.id) and @has_spot(change.id, spot)
+    :move(spot) => @has(change.id) and @has_spot(change.id, spot)
+    :remove => @has(change.id)
+  }
+}
+
+spec fn Board.is_at(self, at: Int, spot: Spot) -> Bool {
+  match spot {
+    :first => at == 0
+    :last => at == @notes.size - 1
+    :after(anchor) => 0 < at <= @notes.size and @notes[at - 1].id == anchor
+    :before(anchor) => 0 <= at + 1 < @notes.size and @notes[at + 1].id == anchor
+  }
+}
+
+pub fn Board.apply(edit self, change: Edit) -> Step {
+  // An edit is refused only for the notes that it names, and never for lack of room.
+  claim succeeds == old @allows(change)
+  claim if fails { identical(self, old self) }
+
+  // The other notes keep their keys and their order.
+  claim @others(change.id) == old @others(change.id)
+
+  // The note is where it was dropped.
+  claim if succeeds and change.action is :add(spot) | :move(spot) {
+    result.to is some(to) and to < @notes.size and @notes[to].id == change.id and @is_at(to, spot)
+  }
+
+  claim if succeeds {
+    result.fits(old @notes.size) and @ids() == stepped(old @ids(), result)
+  }
+
+  step = @plan(change)
+  if step.from is some(from) { @remove(from) }
+  if step.to is some(to) { @insert(to, step.id) }
+  step
+}
+
+fn Board.plan(self, change: Edit) -> Step {
+  id = change.id
+  from = @find(id)
+  if change.action is :add(_) {
+    if from is not none { fail Refusal.duplicate(id) }
+  } else if from is none {
+    fail Refusal.missing(id)
+  }
+
+  (:add(spot) | :move(spot)) = change.action else return Step { id, from, to: none }
+  gap = @gap_at(spot, id)
+
+  // Taking the note out closes up the gaps after it.
+  Step { id, from, to: if from is some(at) and at < gap { gap - 1 } else { gap } }
+}
+
+// How many notes come before a spot.
+fn Board.gap_at(self, spot: Spot, moved: Str) -> Size {
+  match spot {
+    :first => 0
+    :last => @notes.size
+    :after(anchor) => @find_anchor(anchor, moved) + 1
+    :before(anchor) => @find_anchor(anchor, moved)
+  }
+}
+
+fn Board.find_anchor(self, anchor: Str, moved: Str) -> Size {
+  if anchor == moved { fail Refusal.beside_itself(moved) }
+  @find(anchor) else fail Refusal.missing(anchor)
+}
+
+fn Board.find(self, id: Str) -> Size? { @notes.find_where(note => note.id == id) }
+
+fn Board.remove(edit self, at: Size) {
+  proved require at < @notes.size
+  claim @notes == (old @notes).without(at)
+  claim @others((old @notes)[at].id) == old @others(@notes[at].id)
+
+  _ = @notes.remove(at)
+}
+
+fn Board.insert(edit self, at: Size, id: Str) {
+  proved require at <= @notes.size
+  claim @notes.size == old @notes.size + 1 and @notes[at].id == id
+  claim @notes == (old @notes)[..at] + [@notes[at]] + (old @notes)[at..]
+  claim @others(id) == old @others(id)
+
+  key = keys.between(@notes.get(at - 1)?.key, @notes.get(at)?.key)
+  @notes.insert(at, Note { id, key })
 }
