@@ -1,5 +1,6 @@
 // Notes as the old app showed them: by position, with the older note first in a tie.
-import ./old_app { Position }
+import ./old_app { OldApp, Position }
+import ./steps { Step, stepped }
 
 // A note as the old app exports it.
 pub data Row { id: Text, position: Position }
@@ -11,7 +12,7 @@ pub fn shows_before(a: OldNote, b: OldNote) -> Bool {
   a.position < b.position or (a.position == b.position and a.serial < b.serial)
 }
 
-pub type OldBoard { pub readonly notes: List<OldNote> }
+pub type OldBoard { pub readonly notes: List<OldNote>, next_serial: Int }
   claim every j in 0..@notes.size {
     every i in 0..j { not shows_before(@notes[j], @notes[i]) }
   }
@@ -23,7 +24,7 @@ pub fn OldBoard.of(rows: [Row]) -> OldBoard {
 
   var notes = numbered(rows)
   notes.sort_with((a, b) => shows_before(a, b))
-  OldBoard { notes }
+  OldBoard { notes, next_serial: rows.size }
 }
 
 pub fn numbered(rows: [Row]) -> List<OldNote> {
@@ -37,4 +38,55 @@ pub fn numbered(rows: [Row]) -> List<OldNote> {
     position: rows[at].position,
     serial: at,
   })
+}
+
+// A note with its new position, the neighbors that it was dropped between, and where it showed up.
+pub data Placement { note: OldNote, previous: OldNote?, next: OldNote?, shown_at: Size }
+
+// A position collides unless it's strictly between its neighbors'. The note may still show in the
+// right place, if the tie goes its way.
+pub fn Placement.collides(self) -> Bool {
+  (@previous is some(previous) and @note.position <= previous.position)
+    or (@next is some(next) and @note.position >= next.position)
+}
+
+pub spec fn OldBoard.ids(self) -> [Text] { @notes.map(note => note.id) }
+
+// Returns none if the step removes its note. The claims hold whatever position Rust returns.
+pub fn OldBoard.apply(edit self, step: Step) -> Placement? {
+  proved require step.fits(@notes.size)
+  claim (result is none) == (step.to is none)
+  claim @ids() == stepped(old @ids(), Step { ..step, to: result?.shown_at })
+  claim if result is some(placed) and not placed.collides() { step.to == placed.shown_at }
+
+  serial = if step.from is some(from) { @remove(from) } else { @new_serial() }
+  to = try step.to
+  @insert(to, step.id, serial)
+}
+
+// Returns the note's serial.
+fn OldBoard.remove(edit self, at: Size) -> Int {
+  proved require at < @notes.size
+  claim @ids() == (old @ids()).without(at)
+
+  @notes.remove(at).serial
+}
+
+fn OldBoard.new_serial(edit self) -> Int {
+  @next_serial += 1
+  @next_serial - 1
+}
+
+fn OldBoard.insert(edit self, to: Size, id: Str, serial: Int) -> Placement {
+  proved require to <= @notes.size
+  claim result.shown_at <= old @notes.size
+  claim @ids() == (old @ids())[..result.shown_at] + [id] + (old @ids())[result.shown_at..]
+  claim result.collides() or result.shown_at == to
+
+  previous: OldNote? = @notes.get(to - 1)
+  next: OldNote? = @notes.get(to)
+  note = OldNote { id, position: OldApp.position(previous?.position, next?.position), serial }
+  shown_at = @notes.partition_point(other => shows_before(other, note))
+  @notes.insert(shown_at, note)
+  Placement { note, previous, next, shown_at }
 }
