@@ -1,0 +1,49 @@
+// Makes each edit in both versions, and notes where they part.
+import ./board { Board, shows_same_order }
+import ./old_board { OldBoard, Placement }
+import ./sessions { Edit }
+
+pub data Collision { change: Edit, placed: Placement }
+
+// `change` dropped its note at `meant_at`, and the old app showed it at `shown_at`.
+pub data Misplaced { change: Edit, meant_at: Size, shown_at: Size, shown_after: Text? }
+
+// The old version stops at its first wrong order, since the rest of the session was meant for a
+// list that it no longer shows. The new version goes on to the end.
+pub type Replay {
+  pub readonly board: Board,
+  pub readonly original: OldBoard,
+  pub readonly collisions: List<Collision> = [],
+  pub readonly misplaced: Misplaced? = none,
+}
+  // Both versions show the same order until the old one produces a collision.
+  claim if @collisions.is_empty() { shows_same_order(@board, @original) }
+
+  // No wrong order goes unreported.
+  claim if @misplaced is none { shows_same_order(@board, @original) }
+  claim if @misplaced is some(wrong) {
+    wrong.shown_at != wrong.meant_at and not @collisions.is_empty()
+  }
+
+  claim every collision in @collisions { collision.placed.collides() }
+
+pub fn Replay.new(take original: OldBoard) -> Replay {
+  claim result.collisions.is_empty()
+
+  Replay { board: Board.converted(original), original }
+}
+
+pub fn Replay.apply(edit self, change: Edit) {
+  // The report is about the first wrong order, and the edit that caused it.
+  claim if old @misplaced is not none { @misplaced == old @misplaced }
+  claim if old @misplaced is none and @misplaced is some(wrong) { wrong.change == change }
+
+  step = @board.apply(change)
+  if @misplaced is not none { return }
+  placed = @original.apply(step) else return
+  if placed.collides() { @collisions.push(Collision { change, placed }) }
+  if step.to is some(meant_at) and meant_at != placed.shown_at {
+    shown_after: Text? = @original.notes.get(placed.shown_at - 1)?.id
+    @misplaced = Misplaced { change, meant_at, shown_at: placed.shown_at, shown_after }
+  }
+}

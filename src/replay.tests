@@ -1,0 +1,145 @@
+import ./old_board { Row }
+import ./sessions { Action, Spot }
+
+fn replayed(rows: [Row], session: Str) -> Replay {
+  var replay = Replay.new(OldBoard.of(rows))
+  for change in sessions.parse(session) { replay.apply(change) }
+  replay
+}
+
+// Two notes, and then notes that are each dropped just after the top one.
+fn crowding(count: Int) -> Text {
+  var session = "add top last\nadd bottom last\n"
+  for number in 1..=count { session.add("add n{number} after top\n") }
+  session
+}
+
+expect replayed([], crowding(52)).collisions.is_empty()
+
+test "the 53rd note in one gap collides, and the 54th shows in the wrong place" {
+  expect replayed([], crowding(53)).misplaced is none
+
+  replay = replayed([], crowding(100))
+  expect replay.collisions.map(collision => collision.change.id) == ["n53", "n54"]
+  expect replay.misplaced == Misplaced {
+    change: Edit { line: 56, id: "n54", action: :add(:after("top")) },
+    meant_at: 1,
+    shown_at: 2,
+    shown_after: "n53",
+  }
+
+  expect replay.board.notes.size == 102 and replay.board.notes[1].id == "n100"
+}
+
+// A model of the old app, which sorts a table of notes after each edit, and doesn't call Rust.
+data ModelNote { id: Text, position: F64 }
+
+data Model {
+  oldest_first: List<ModelNote>,
+  meant: List<Text> = [],
+  collision_lines: List<Int> = [],
+  wrong_line: Int? = none,
+}
+
+fn Model.shown(self) -> List<Text> {
+  @oldest_first.sorted_by(note => note.position).map(note => note.id)
+}
+
+fn Model.position_at(self, at: Int) -> F64? {
+  id = try @meant.get(at)
+  @oldest_first.first_where(note => note.id == id)?.position
+}
+
+// Returns false if the edit names the wrong notes.
+fn Model.apply(edit self, change: Edit) -> Bool {
+  if @meant.has(change.id) == (change.action is :add(_)) { return false }
+  others = @meant.filter(id => id != change.id)
+  (:add(spot) | :move(spot)) = change.action else {
+    @meant = others
+    @oldest_first.retain(note => note.id != change.id)
+    return true
+  }
+
+  at = match spot {
+    :first => 0
+    :last => others.size
+    :after(anchor) => (others.find(anchor) else return false) + 1
+    :before(anchor) => others.find(anchor) else return false
+  }
+
+  @meant = others
+  @meant.insert(at, change.id)
+  if @wrong_line is none { @give_position(at, change) }
+  true
+}
+
+fn Model.give_position(edit self, at: Int, change: Edit) {
+  (position, has_room) = match (@position_at(at - 1), @position_at(at + 1)) {
+    (some(low), some(high)) => ((low + high) / 2.0, low < (low + high) / 2.0 < high)
+    (some(low), none) => (low + 1024.0, low + 1024.0 > low)
+    (none, some(high)) => (high - 1024.0, high - 1024.0 < high)
+    (none, none) => (1024.0, true)
+  }
+
+  if change.action is :add(_) { @oldest_first.push(ModelNote { id: change.id, position }) }
+  for edit note in @oldest_first {
+    if note.id == change.id { note.position = position }
+  }
+
+  if not has_room { @collision_lines.push(change.line) }
+  if @shown() != @meant { @wrong_line = change.line }
+}
+
+// Most of these have little room left, so that short sessions collide.
+table Start | position: F64 {
+  negative  | -1.0
+  one       | 1.0
+  one_up    | 1.0000000000000002
+  four_up   | 1.0000000000000009
+  large     | 1e20
+  huge      | 1.7e308
+}
+
+type Pick = Int where 0 <= it < 6
+type Verb = add | move | remove
+type Side = first | last | after | before
+data Gesture { verb: Verb, note: Pick, side: Side, anchor: Pick }
+
+fn Gesture.as_edit(self, line: Int) -> Edit {
+  spot: Spot = match @side {
+    :first => :first
+    :last => :last
+    :after => :after("{@anchor}")
+    :before => :before("{@anchor}")
+  }
+
+  action: Action = match @verb {
+    :add => :add(spot)
+    :move => :move(spot)
+    :remove => :remove
+  }
+
+  Edit { line, id: "{@note}", action }
+}
+
+test "a replay agrees with a simple model" (starts: [Start; 4], gestures: List<Gesture>) {
+  rows = List.filled_by(4, at => Row { id: "{at}", position: starts[at].position })
+  var replay = Replay.new(OldBoard.of(rows))
+  var model = Model {
+    oldest_first: rows.map(row => ModelNote { id: row.id, position: row.position }),
+  }
+
+  model.meant = model.shown()
+  for line, gesture in gestures {
+    change = gesture.as_edit(line)
+    if model.apply(change) { replay.apply(change) } else { expect replay.apply(change) fails _ }
+    expect replay.board.notes.sorted_by(note => "{note.key}").map(note => note.id) == model.meant
+    expect replay.collisions.map(collision => collision.change.line) == model.collision_lines
+    expect replay.misplaced?.change.line == model.wrong_line
+    if model.wrong_line == line {
+      expect replay.original.notes.map(note => note.id) == model.shown()
+      expect replay.misplaced?.shown_at == model.shown().find(change.id)
+      expect replay.misplaced?.meant_at == model.meant.find(change.id)
+    }
+  }
+}
