@@ -6,6 +6,9 @@ import ./board { Board }
 import ./exports
 import ./keys { Key }
 import ./old_board { OldBoard }
+import ./replay { Replay }
+import ./report
+import ./sessions
 
 // Orders notes by text keys, in place of floating-point positions.
 data Options { command: Command }
@@ -13,14 +16,22 @@ data Options { command: Command }
 type Command =
   | between(Neighbors)                  // print a key for a note that's dropped between two others
   | convert(positions: cli.FileOrDash)  // turn a CSV of id,position into a CSV of id,key
+  // make a session's edits in both versions, and compare them
+  | replay(session: cli.FileOrDash, Replaying)
 
 data Neighbors {
   after: Key?,   // the previous note's key, unless the note goes first
   before: Key?,  // the next note's key, unless the note goes last
 } where keys.in_order(after, before), "--after has to sort earlier than --before"
 
+data Replaying {
+  from: cli.FileOrDash?,  // start from this CSV of id,position, and not from an empty list
+  keys: Bool,             // print the final CSV of id,key in place of the report
+}
+
 Options is cli.Cli { command as "COMMAND" }
 Neighbors is cli.Cli { after as "--after KEY", before as "--before KEY" }
+Replaying is cli.Cli { from as "--from POSITIONS" }
 
 data Failure { exit_code: u8, message: Text }
 
@@ -48,18 +59,39 @@ fn print(text: Str) {
   }
 }
 
-fn run(command: Command) {
+// Returns 1 if the old version showed a wrong order.
+fn run_replay(session: cli.FileOrDash, options: Replaying) -> u8 {
+  if options.from is some(from) and from.path() is none and session.path() is none {
+    fail Failure { exit_code: 2, message: "only one of the files can be standard input" }
+  }
+
+  original = if options.from is some(from) { read_old_board(from) } else { OldBoard.of([]) }
+  text = read_text(session)
+  edits = sessions.parse(text) catch e { fail bad_line(session, e.line, e.problem) }
+  var replay = Replay.new(original)
+  for change in edits {
+    replay.apply(change) catch refusal { fail bad_line(session, change.line, "{refusal}") }
+  }
+
+  print(
+    if options.keys { exports.write_keys(replay.board) } else { report.write(replay, edits.size) }
+  )
+  if replay.misplaced is none { 0 } else { 1 }
+}
+
+fn run(command: Command) -> u8 {
   match command {
     :between(neighbors) => print("{keys.between(neighbors.after, neighbors.before)}\n")
     :convert(positions) => print(exports.write_keys(Board.converted(read_old_board(positions))))
+    :replay(session, options) => return run_replay(session, options)
   }
+
+  0
 }
 
 fn main() -> u8 {
   options = cli.read<Options>("room") catch e { return cli.report(e) }
   run(options.command) catch failure {
-    return io.report(failure.exit_code, "room: {system.unquoted_line(failure.message)}")
+    io.report(failure.exit_code, "room: {system.unquoted_line(failure.message)}")
   }
-
-  0
 }

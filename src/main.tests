@@ -79,3 +79,79 @@ test "convert says what's wrong with its input" with scenarios {
     expect is_refused(run_command("convert -", input: [0xff]), "isn't UTF-8")
   })
 }
+
+test "replay reports the storage of a session with no collision" with scenarios {
+  with_tool(() => {
+    write_file("session", "add a last\nadd b last\nmove b first\n")
+    expect run_command("replay session") == CommandResult {
+      stdout: """
+        Replayed 3 edits, leaving 2 notes.
+
+        No old position collided, and both versions showed the same order throughout.
+
+        Storage: the new keys take 2 bytes, where old positions take 16 bytes.
+          A key averages 1.0 bytes, and the longest has 1.
+
+        """,
+    }
+
+    expect run_command("replay session --keys") == CommandResult { stdout: "id,key\nb,g\na,n\n" }
+    expect run_command("replay -").stdout
+      .ends_with("no notes are left, so the keys take 0 bytes.\n")
+  })
+}
+
+test "replay reports a collision that the user didn't see" with scenarios {
+  with_tool(() => {
+    write_file("old.csv", "id,position\na,1e20\n")
+    result = run_command("replay - --from old.csv", input: "add b last")
+    expect result.exit_code == 0
+    expect result.stdout.contains(
+      "isn't after a (100000000000000000000).\n\nEvery tie fell the right way"
+    )
+  })
+}
+
+test "replay reports the first wrongly ordered note, and goes on with the keys" with scenarios {
+  with_tool(() => {
+    write_file("old.csv", "id,position\nmilk,7\nbrown bread,7\n")
+    write_file("session", "add eggs after milk\nadd jam after eggs\n")
+    expect run_command("replay session --from old.csv") == CommandResult {
+      exit_code: 1,
+      stdout: """
+        Replayed 2 edits, leaving 4 notes.
+
+        Collision at line 1: add eggs after milk
+          Its old position is 7, which isn't between milk (7) and 'brown bread' (7).
+
+        First wrongly ordered note: eggs, at line 1
+          It belongs in place 2, but the old app shows it in place 3, after 'brown bread'.
+
+        Storage: the new keys take 4 bytes, where old positions take 32 bytes.
+          A key averages 1.0 bytes, and the longest has 1.
+
+        """,
+    }
+
+    expect run_command("replay session --from old.csv --keys")
+      == CommandResult { exit_code: 1, stdout: "id,key\nmilk,h\neggs,n\njam,q\nbrown bread,t\n" }
+  })
+}
+
+test "an id can't send an escape code to the terminal through the report" with scenarios {
+  with_tool(() => {
+    write_file("old.csv", "id,position\n\x1b[2J,1e20\n")
+    report = run_command("replay - --from old.csv", input: "add b first").stdout
+    expect report.contains("[2J") and not report.has(0x1b)
+  })
+}
+
+test "replay says what's wrong with its input" with scenarios {
+  with_tool(() => {
+    write_file("session", "add a last\n\nmove a after b\n")
+    expect run_command("replay session")
+      == CommandResult { exit_code: 2, stderr: "room: session:3: there's no note b\n" }
+    expect is_refused(run_command("replay -", input: "drag a"), "-:1: expected add NOTE SPOT")
+    expect is_refused(run_command("replay - --from -"), "only one of the files")
+  })
+}
