@@ -105,10 +105,8 @@ test "replay reports a collision that the user didn't see" with scenarios {
   with_tool(() => {
     write_file("old.csv", "id,position\na,1e20\n")
     result = run_command("replay - --from old.csv", input: "add b last")
-    expect result.exit_code == 0
-    expect result.stdout.contains(
-      "isn't after a (100000000000000000000).\n\nEvery tie fell the right way"
-    )
+    expect result.exit_code == 0 and result.stdout.contains("Every tie fell the right way")
+    expect result.stdout.contains("isn't after a (100000000000000000000).")
   })
 }
 
@@ -123,6 +121,7 @@ test "replay reports the first wrongly ordered note, and goes on with the keys" 
 
         Collision at line 1: add eggs after milk
           Its old position is 7, which isn't between milk (7) and 'brown bread' (7).
+          No earlier edit narrowed the gap.
 
         First wrongly ordered note: eggs, at line 1
           It belongs in place 2, but the old app shows it in place 3, after 'brown bread'.
@@ -135,6 +134,25 @@ test "replay reports the first wrongly ordered note, and goes on with the keys" 
 
     expect run_command("replay session --from old.csv --keys")
       == CommandResult { exit_code: 1, stdout: "id,key\nmilk,h\neggs,n\njam,q\nbrown bread,t\n" }
+  })
+}
+
+test "replay lists each edit that led to a collision once" with scenarios {
+  with_tool(() => {
+    write_file("old.csv", "id,position\na,1\nz,1.0000000000000004\n")
+    session = "add b after a\nadd y last\nadd c after a\nadd d after a\n"
+    expect run_command("replay - --from old.csv", input: session).stdout.contains("""
+      Collision at line 3: add c after a
+        Its old position is 1, which isn't between a (1) and b (1.0000000000000002).
+        These edits narrowed the gap:
+          line 1: add b after a (halved a gap of 4.440892098500626e-16)
+
+      Collision at line 4: add d after a
+        Its old position is 1, which isn't between a (1) and c (1).
+        These edits narrowed the gap:
+          line 3 and its causes, as above
+
+      """)
   })
 }
 

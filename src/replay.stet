@@ -1,9 +1,11 @@
 // Makes each edit in both versions, and notes where they part.
 import ./board { Board, shows_same_order }
+import ./history { History }
 import ./old_board { OldBoard, Placement }
 import ./sessions { Edit }
 
-pub data Collision { change: Edit, placed: Placement }
+// `drop` is its index in the history.
+pub data Collision { change: Edit, placed: Placement, drop: Size }
 
 // `change` dropped its note at `meant_at`, and the old app showed it at `shown_at`.
 pub data Misplaced { change: Edit, meant_at: Size, shown_at: Size, shown_after: Text? }
@@ -13,6 +15,7 @@ pub data Misplaced { change: Edit, meant_at: Size, shown_at: Size, shown_after: 
 pub type Replay {
   pub readonly board: Board,
   pub readonly original: OldBoard,
+  pub readonly history: History = History.new(),
   pub readonly collisions: List<Collision> = [],
   pub readonly misplaced: Misplaced? = none,
 }
@@ -41,7 +44,8 @@ pub fn Replay.apply(edit self, change: Edit) {
   step = @board.apply(change)
   if @misplaced is not none { return }
   placed = @original.apply(step) else return
-  if placed.collides() { @collisions.push(Collision { change, placed }) }
+  drop = @history.record(change, placed)
+  if placed.collides() { @collisions.push(Collision { change, placed, drop }) }
   if step.to is some(meant_at) and meant_at != placed.shown_at {
     shown_after: Text? = @original.notes.get(placed.shown_at - 1)?.id
     @misplaced = Misplaced { change, meant_at, shown_at: placed.shown_at, shown_after }

@@ -31,6 +31,40 @@ test "the 53rd note in one gap collides, and the 54th shows in the wrong place" 
   expect replay.board.notes.size == 102 and replay.board.notes[1].id == "n100"
 }
 
+// The lines of the edits that led to the first collision.
+fn cause_lines(rows: [Row], session: Str) -> List<Int> {
+  replay = replayed(rows, session)
+  causes = replay.history.causes(replay.collisions[0].drop, Set())
+  causes.map(index => replay.history.drops[index].change.line)
+}
+
+expect cause_lines([], crowding(53)) == List.filled_by(52, at => at + 3)
+
+// The positions of A and Z leave room for this many halvings.
+fn with_room(halvings: Int) -> List<Row> {
+  [Row { id: "A", position: 1.0 }, Row { id: "Z", position: 1.0 + F64.epsilon().ldexp(halvings) }]
+}
+
+test "edits in other gaps aren't causes" {
+  session = "add b after A\nadd x last\nadd y after b\nadd c after A\nadd d after A"
+  expect cause_lines(with_room(2), session) == [1, 4]
+}
+
+test "two notes that keep swapping places use up the gap" {
+  session = "add b after A\nmove Z after A\nmove b after A\nmove Z after A"
+  expect cause_lines(with_room(3), session) == [1, 2, 3]
+}
+
+test "an edit whose narrowing was undone isn't a cause" {
+  session = "add b after A\nadd c after A\nremove b\nadd d after c\nadd e after c\nadd f after c"
+  expect cause_lines(with_room(3), session + "\nadd g after c") == [1, 4, 5, 6]
+}
+
+test "no edit is blamed for an overflow" {
+  rows = [Row { id: "A", position: 0.0 }, Row { id: "Z", position: 1.7e308 }]
+  expect cause_lines(rows, "add b after A\nadd c after b").is_empty()
+}
+
 // A model of the old app, which sorts a table of notes after each edit, and doesn't call Rust.
 data ModelNote { id: Text, position: F64 }
 

@@ -1,6 +1,7 @@
 // Says what a replay found.
 import printf
 import shlex
+import ./history { History }
 import ./old_board { OldNote }
 import ./replay { Collision, Misplaced, Replay }
 
@@ -9,7 +10,11 @@ const position_bytes = 8
 pub fn write(replay: Replay, edit_count: Size) -> Text {
   notes = counted(replay.board.notes.size, "note")
   var lines: List<Text> = ["Replayed {counted(edit_count, "edit")}, leaving {notes}.", ""]
-  for collision in replay.collisions { lines += collision_lines(collision) + [""] }
+  var listed = Set<Size>()
+  for collision in replay.collisions {
+    lines += collision_lines(collision) + cause_lines(collision, replay.history, edit listed) + [""]
+  }
+
   lines += order_lines(replay) + [""] + storage_lines(replay)
 
   // Ids come from files, and this goes to a terminal.
@@ -32,6 +37,33 @@ fn collision_lines(collision: Collision) -> List<Text> {
 }
 
 fn with_position(note: OldNote) -> Text { "{shlex.quote(note.id)} ({note.position})" }
+
+// Collisions often share their causes, so `listed` keeps each drop from being printed twice.
+fn cause_lines(collision: Collision, history: History, edit listed: Set<Size>) -> List<Text> {
+  causes = history.causes(collision.drop, listed)
+  heading = if causes.is_empty() {
+    "No earlier edit narrowed the gap."
+  } else {
+    "These edits narrowed the gap:"
+  }
+
+  var lines: List<Text> = ["  {heading}"]
+  for cause in causes {
+    drop = history.drops[cause]
+    gap = drop.gap else panic("a cause splits a gap")
+    detail = if listed.has(cause) {
+      " and its causes, as above"
+    } else {
+      ": {drop.change} (halved a gap of {gap})"
+    }
+
+    lines.push("    line {drop.change.line}{detail}")
+  }
+
+  listed.extend(causes)
+  listed.add(collision.drop)
+  lines
+}
 
 fn order_lines(replay: Replay) -> List<Text> {
   if replay.misplaced is some(wrong) { return misplaced_lines(wrong) }
