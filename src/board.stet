@@ -1,6 +1,6 @@
 // Notes in the order of their text keys.
 import ./keys { Key }
-import ./old_board { OldBoard }
+import ./old_board { OldBoard, Row }
 import ./sessions { Edit, Spot }
 import ./steps { Step, stepped }
 
@@ -23,6 +23,34 @@ pub fn Board.converted(original: OldBoard) -> Board {
   spread = keys.spread(original.notes.size)
   Board {
     notes: List.filled_by(spread.size, at => Note { id: original.notes[at].id, key: spread[at] }),
+  }
+}
+
+// Conversion in the user's terms, without the old board's own comparison: any two rows get keys,
+// and the earlier row's sorts first unless its position is greater.
+pub proof fn conversion_keeps_order(rows: [Row], earlier: Int, later: Int) {
+  require 0 <= earlier < later < rows.size
+  claim Board.converted(OldBoard.of(rows)).notes.size == rows.size
+  claim any a in Board.converted(OldBoard.of(rows)).notes {
+    any b in Board.converted(OldBoard.of(rows)).notes {
+      a.id == rows[earlier].id
+        and b.id == rows[later].id
+        and a.key.letters != b.key.letters
+        and (a.key.letters < b.key.letters) == (rows[earlier].position <= rows[later].position)
+    }
+  }
+
+  original = OldBoard.of(rows)
+  numbered = old_board.numbered(rows)
+  notes = Board.converted(original).notes
+  prove original.notes.count_of(numbered[earlier]) > 0
+  prove original.notes.count_of(numbered[later]) > 0
+  if original.notes.find_where(note => identical(note, numbered[earlier])) is some(i)
+      and original.notes.find_where(note => identical(note, numbered[later])) is some(j) {
+    prove notes[i].id == rows[earlier].id and notes[j].id == rows[later].id
+    prove i != j and (i < j) == (rows[earlier].position <= rows[later].position)
+    prove notes[i].key.letters != notes[j].key.letters
+      and (notes[i].key.letters < notes[j].key.letters) == (i < j)
   }
 }
 
