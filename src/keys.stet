@@ -6,6 +6,10 @@
 pub type Key { pub readonly letters: List<u8> }
   claim is_key(@letters)
 
+// A new counter starts here. At the edge of its range, it would end in a run that starts another
+// counter, and each drop of a zigzag would add several letters.
+const middle: u8 = 'n'
+
 pub spec fn is_letters(bytes: [u8]) -> Bool {
   every byte in bytes { 'a' <= byte <= 'z' }
 }
@@ -92,7 +96,8 @@ fn above(low: [u8]) -> List<u8> {
   claim is_key(result) and low < result
 
   run = leading(low, 'z')
-  if run == 0 { return [halfway(low.first() else 'a', 'z' + 1)] }
+  if run == low.size { return joined(low, [middle]) }
+  if run == 0 { return [halfway(low[0], 'z' + 1)] }
 
   var counter = padded(low, 2 * run + 1, 'a')
   at = counter.find_last_where(letter => letter != 'z') else panic("the run of z's has ended")
@@ -109,7 +114,10 @@ fn below(high: [u8]) -> List<u8> {
 
   if high[0] > 'b' { return [halfway('a', high[0])] }
 
-  width = 2 * leading(high, 'a') + 1
+  run = leading(high, 'a')
+  if high.size == run + 1 and high[run] == 'b' { return joined(high[..run], ['a', middle]) }
+
+  width = 2 * run + 1
   at = high.first_items(width).find_last_where(letter => letter != 'a')
     else panic("the run of a's has ended")
   var counter = padded(high[..at + 1], width, 'z')

@@ -19,9 +19,11 @@ test "a key goes halfway while there's room" {
 
 test "adjacent keys get a longer one" {
   expect text_between("b", "c") == "bn"
-  expect text_between("b", "bb") == "baz"
-  expect text_between("", "b") == "az"
-  expect text_between("z", "") == "zab"
+  expect text_between("b", "bb") == "ban"
+  expect text_between("", "b") == "an"
+  expect text_between("z", "") == "zn"
+  expect text_between("zn", "") == "znb"
+  expect text_between("", "an") == "amz"
 }
 
 expect text_between("bzz", "cb") == "c"
@@ -77,4 +79,18 @@ test "spread keys rise, and take another letter only when they need one" {
   texts = spread(count).map(made => "{made}")
   expect texts.size == count and texts.all(text => text.size == width)
   expect texts.is_sorted() and Set.of(texts).size == count
+}
+
+test "a zigzag grows no faster where a counter has just begun" {
+  all = short_keys()
+  starts_up = each(true, false)
+  for at in 1..all.size {
+    var low = all[at - 1], high = all[at], goes_up = starts_up
+    for _ in 0..200 {
+      if goes_up { low = between(low, high) } else { high = between(low, high) }
+      goes_up = not goes_up
+    }
+
+    expect high.letters.size <= 12 + 200 / 4
+  }
 }
