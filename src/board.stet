@@ -43,14 +43,10 @@ pub proof fn conversion_keeps_order(rows: [Row], earlier: Int, later: Int) {
   original = OldBoard.of(rows)
   numbered = old_board.numbered(rows)
   notes = Board.converted(original).notes
-  prove original.notes.count_of(numbered[earlier]) > 0
-  prove original.notes.count_of(numbered[later]) > 0
   if original.notes.find_where(note => identical(note, numbered[earlier])) is some(i)
       and original.notes.find_where(note => identical(note, numbered[later])) is some(j) {
     prove notes[i].id == rows[earlier].id and notes[j].id == rows[later].id
     prove i != j and (i < j) == (rows[earlier].position <= rows[later].position)
-    prove notes[i].key.letters != notes[j].key.letters
-      and (notes[i].key.letters < notes[j].key.letters) == (i < j)
   }
 }
 

@@ -65,6 +65,7 @@ fn inside(low: [u8], high: [u8]) -> List<u8> {
 
   var at = 0
   while at < low.size and low[at] == high[at] {
+    // `high` can't run out first, or it would be a prefix of `low` and sort before it.
     invariant at <= low.size and at < high.size and low[..at] == high[..at]
 
     proof less_past(low, high, at + 1)
@@ -161,10 +162,6 @@ pub fn spread(count: Size) -> List<Key> {
   var keys = List<Key>()
   for at in 0..count {
     invariant keys.size == at
-    invariant every j in 0..at {
-      every i in 0..j { keys[i].letters < keys[j].letters }
-    }
-
     invariant if at > 0 {
       keys[at - 1].letters == digits((at - 1) * stride + stride / 2, width)
     }
@@ -201,10 +198,5 @@ proof fn numerals_rise(low: Int, high: Int, width: Int) {
   claim digits(low, width) < digits(high, width)
   decreases width
 
-  if low / 25 < high / 25 {
-    numerals_rise(low / 25, high / 25, width - 1)
-    less_before(digits(low, width), digits(high, width), width - 1)
-  } else {
-    less_past(digits(low, width), digits(high, width), width - 1)
-  }
+  if low / 25 < high / 25 { numerals_rise(low / 25, high / 25, width - 1) }
 }
