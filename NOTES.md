@@ -14,3 +14,18 @@
 5. Both versions show the same order until the old one produces a collision.
 6. The note that's reported as wrongly ordered is the first one, and the old app really shows it in
    the wrong place.
+
+## Other rules
+- Positions are compared as 64-bit floats, so -0 ties with 0, as do decimals that round alike.
+- An export is refused if a position isn't finite, or an id is empty or repeated. Its other columns
+  are ignored, and aren't copied to the output.
+- Ids are compared exactly, including case and spaces.
+- A moved note keeps its age for ties. One that's removed and added again is new.
+- A note that's dropped where it already is still gets a new position and key.
+- A tie among the starting positions isn't a collision, but a drop into it is. So is a step that a
+  huge position swallows, and a midpoint that overflows.
+- A collision's causes are the chain of edits that left its gap, each splitting a narrower gap than
+  the one before. An edit whose narrowing was later undone isn't listed.
+- Storage counts a byte for each letter of the final keys, and 8 for each old position. It leaves
+  out any length that a database keeps with a text.
+- A bad line anywhere in a session refuses the whole session, and no report is printed.
