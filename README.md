@@ -15,7 +15,7 @@ Leave out `--after` for the top of the list, and `--before` for the bottom.
     bn
 
 A key is letters from a to z, and never ends in a. Sort keys by their bytes, and not by a language's
-rules. Drops at an end, or in a row in one gap, keep keys short: 100,000 take at most 9 letters. A
+rules. Drops at an end, or in a row in one gap, keep keys short: 100,000 add under 10 letters. A
 zigzag into one gap adds a letter for every four drops.
 
 ## Convert positions
@@ -43,19 +43,20 @@ the list starts empty. `--keys` prints the final keys in place of the report.
         line 2: move tea after milk (halved a gap of 9.094947017729282e-13)
         line 4: move bread after milk (halved a gap of 4.547473508864641e-13)
 
-    Collision at line 6: move bread after milk
+    Collision at line 6: move rice after milk
       Its old position is 1024, which isn't between milk (1024) and tea (1024).
       These edits narrowed the gap:
         line 5 and its causes, as above
 
-    Every tie fell the right way, so both versions showed the same order throughout.
+    First wrongly ordered note: rice, at line 6
+      It belongs in place 2, but the old app shows it in place 3, after tea.
 
     Storage: the new keys take 7 bytes, where old positions take 40 bytes.
       A key averages 1.4 bytes, and the longest has 2.
 
 A *collision* is an old position that isn't strictly between its neighbors'. The user only sees it
-if the note then shows in the wrong place. The old version stops there, and the keys go on to the
-end of the session.
+if the note then shows in the wrong place. The old version stops at its first wrong order, and the
+keys go on to the end of the session.
 
 The exit code is 1 if the old version showed a wrong order, 2 for bad input, 3 if output was lost,
 and otherwise 0.

@@ -3,4 +3,4 @@ move tea after milk
 add jam last
 move bread after milk
 move tea after milk
-move bread after milk
+move rice after milk
