@@ -101,6 +101,51 @@ test "replay reports the storage of a session with no collision" with scenarios 
   })
 }
 
+test "storage counts every letter of the final keys" with scenarios {
+  with_tool(() => {
+    // The longest keys aren't at either end. The removed note and the moved one's first key are
+    // gone.
+    write_file(
+      "session",
+      """
+        add a first
+        add b first
+        add c first
+        add d first
+        add e first
+        add f first
+        add g first
+        add h after g
+        remove g
+        add i after h
+        move c first
+        """,
+    )
+    expect run_command("replay session --keys").stdout
+      == "id,key\nc,amx\nh,amyn\ni,amyt\nf,amz\ne,an\nd,b\nb,g\na,n\n"
+    expect run_command("replay session").stdout.ends_with("""
+      Storage: the new keys take 19 bytes, where old positions take 64 bytes.
+        A key averages 2.4 bytes, and the longest has 4.
+
+      """)
+  })
+}
+
+test "storage counts the converted keys of notes that no edit touched" with scenarios {
+  // 626 is the fewest notes whose keys need three letters.
+  var export = "id,position\n"
+  for number in 0..626 { export.add("{number},{number}\n") }
+
+  with_tool(() => {
+    write_file("old.csv", export)
+    expect run_command("replay - --from old.csv").stdout.ends_with("""
+      Storage: the new keys take 1,878 bytes, where old positions take 5,008 bytes.
+        A key averages 3.0 bytes, and the longest has 3.
+
+      """)
+  })
+}
+
 test "replay reports a collision that the user didn't see" with scenarios {
   with_tool(() => {
     write_file("old.csv", "id,position\na,1e20\n")
