@@ -155,6 +155,38 @@ test "replay reports a collision that the user didn't see" with scenarios {
   })
 }
 
+test "a collision at the top of the list names the note that it should be before" with scenarios {
+  with_tool(() => {
+    write_file("old.csv", "id,position\na,1e20\n")
+    expect run_command("replay - --from old.csv", input: "add b first") == CommandResult {
+      exit_code: 1,
+      stdout: """
+        Replayed 1 edit, leaving 2 notes.
+
+        Collision at line 1: add b first
+          Its old position is 100000000000000000000, which isn't before a (100000000000000000000).
+          No earlier edit narrowed the gap.
+
+        First wrongly ordered note: b, at line 1
+          It belongs in place 1, but the old app shows it in place 2, after a.
+
+        Storage: the new keys take 2 bytes, where old positions take 16 bytes.
+          A key averages 1.0 bytes, and the longest has 1.
+
+        """,
+    }
+  })
+}
+
+test "a note that wrongly shows at the top isn't said to be after another" with scenarios {
+  with_tool(() => {
+    write_file("old.csv", "id,position\na,-1.5e308\nz,-1e308\n")
+    result = run_command("replay - --from old.csv", input: "add b before z")
+    expect result.exit_code == 1 and result.stdout.contains("Its old position is -Infinity,")
+    expect result.stdout.contains("It belongs in place 2, but the old app shows it in place 1.\n")
+  })
+}
+
 test "replay reports the first wrongly ordered note, and goes on with the keys" with scenarios {
   with_tool(() => {
     write_file("old.csv", "id,position\nmilk,7\nbrown bread,7\n")
