@@ -2,12 +2,18 @@
 import ./old_board { Row }
 import ./sessions { Edit }
 
-pub data ModelNote { id: Text, position: F64 }
+// An edit that dropped a note between two others, which were `gap` apart.
+pub data Split { change: Edit, gap: F64 }
+
+// `line` is the edit that placed the note, and `splits` are all those that led to its position.
+pub data ModelNote { id: Text, position: F64, line: Int? = none, splits: List<Split> = [] }
+
+pub data ModelCollision { line: Int, causes: List<Split> }
 
 pub data Model {
   oldest_first: List<ModelNote>,
   meant: List<Text> = [],
-  collision_lines: List<Int> = [],
+  collisions: List<ModelCollision> = [],
   wrong_line: Int? = none,
 }
 
@@ -24,9 +30,9 @@ pub fn Model.shown(self) -> List<Text> {
   @oldest_first.sorted_by(note => note.position).map(note => note.id)
 }
 
-fn Model.position_at(self, at: Int) -> F64? {
+fn Model.note_at(self, at: Int) -> ModelNote? {
   id = try @meant.get(at)
-  @oldest_first.first_where(note => note.id == id)?.position
+  @oldest_first.first_where(note => note.id == id)
 }
 
 // Returns false if the edit names the wrong notes.
@@ -53,18 +59,31 @@ pub fn Model.apply(edit self, change: Edit) -> Bool {
 }
 
 fn Model.give_position(edit self, at: Int, change: Edit) {
-  (position, has_room) = match (@position_at(at - 1), @position_at(at + 1)) {
+  previous = @note_at(at - 1)
+  next = @note_at(at + 1)
+  (position, has_room) = match (previous?.position, next?.position) {
     (some(low), some(high)) => ((low + high) / 2.0, low < (low + high) / 2.0 < high)
     (some(low), none) => (low + 1024.0, low + 1024.0 > low)
     (none, some(high)) => (high - 1024.0, high - 1024.0 < high)
     (none, none) => (1024.0, true)
   }
 
-  if change.action is :add(_) { @oldest_first.push(ModelNote { id: change.id, position }) }
-  for edit note in @oldest_first {
-    if note.id == change.id { note.position = position }
+  var causes = List<Split>(), placed = ModelNote { id: change.id, position, line: change.line }
+  if previous is some(low) and next is some(high) and position.is_finite() {
+    gap = high.position - low.position
+    later = if (low.line else -1) > (high.line else -1) { low } else { high }
+    causes = later.splits.filter(split => split.gap > gap)
+    placed.splits = causes + [Split { change, gap }]
   }
 
-  if not has_room { @collision_lines.push(change.line) }
+  if change.action is :add(_) { @oldest_first.push(placed) }
+  for edit note in @oldest_first {
+    if note.id == change.id { note = copy placed }
+  }
+
+  if not has_room {
+    @collisions.push(ModelCollision { line: change.line, causes })
+  }
+
   if @shown() != @meant { @wrong_line = change.line }
 }

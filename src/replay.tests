@@ -1,3 +1,4 @@
+import ./crowded { Verb }
 import ./model { Model }
 import ./old_board { Row }
 import ./sessions { Action, Spot }
@@ -32,11 +33,14 @@ test "the 53rd note in one gap collides, and the 54th shows in the wrong place" 
   expect replay.board.notes.size == 102 and replay.board.notes[1].id == "n100"
 }
 
+fn Replay.lines_behind(self, collision: Collision) -> List<Int> {
+  @history.causes(collision.drop, Set()).map(index => @history.drops[index].change.line)
+}
+
 // The lines of the edits that led to the first collision.
 fn cause_lines(rows: [Row], session: Str) -> List<Int> {
   replay = replayed(rows, session)
-  causes = replay.history.causes(replay.collisions[0].drop, Set())
-  causes.map(index => replay.history.drops[index].change.line)
+  replay.lines_behind(replay.collisions[0])
 }
 
 expect cause_lines([], crowding(53)) == List.filled_by(52, at => at + 3)
@@ -66,6 +70,41 @@ test "no edit is blamed for an overflow" {
   expect cause_lines(rows, "add b after A\nadd c after b").is_empty()
 }
 
+test "each collision has the causes that the model gives it" {
+  session = crowded.session(each(0..300), crowded.mixed)
+  replay = replayed(session.rows, session.text())
+  expect replay.collisions.map(collision => (collision.change.line, replay.lines_behind(collision)))
+    == session.model.collisions.map(
+      collision => (collision.line, collision.causes.map(cause => cause.change.line))
+    )
+}
+
+// How wide the gap that holds a note's spot was after a line, in a session that only adds notes.
+// It's none while that spot was at an end.
+fn gap_after(model: Model, id: Str, line: Int) -> F64? {
+  notes = model.meant.filter_map(each => model.oldest_first.first_where(note => note.id == each))
+  at = notes.find_where(note => note.id == id) else panic("no note is removed")
+  low = try notes[..at].last_where(note => (note.line else 0) <= line)
+  high = try notes[at + 1..].first_where(note => (note.line else 0) <= line)
+  high.position - low.position
+}
+
+// This follows no chain of edits, so it can't share a mistake about one with the code or the model.
+test "while notes are only added, the causes are just the edits that made the gap smaller" {
+  session = crowded.session(each(0..100), [:add])
+  replay = replayed(session.rows, session.text())
+  for collision in replay.collisions {
+    var narrowing = List<Int>()
+    for line in 1..collision.change.line {
+      before = gap_after(session.model, collision.change.id, line - 1) else continue
+      after = gap_after(session.model, collision.change.id, line) else continue
+      if after < before { narrowing.push(line) }
+    }
+
+    expect replay.lines_behind(collision) == narrowing
+  }
+}
+
 // Most of these have little room left, so that short sessions collide.
 table Start | position: F64 {
   negative  | -1.0
@@ -77,7 +116,6 @@ table Start | position: F64 {
 }
 
 type Pick = Int where 0 <= it < 6
-type Verb = add | move | remove
 type Side = first | last | after | before
 data Gesture { verb: Verb, note: Pick, side: Side, anchor: Pick }
 
@@ -106,7 +144,8 @@ test "a replay agrees with a simple model" (starts: [Start; 4], gestures: List<G
     change = gesture.as_edit(line)
     if model.apply(change) { replay.apply(change) } else { expect replay.apply(change) fails _ }
     expect replay.board.notes.sorted_by(note => "{note.key}").map(note => note.id) == model.meant
-    expect replay.collisions.map(collision => collision.change.line) == model.collision_lines
+    expect replay.collisions.map(collision => collision.change.line)
+      == model.collisions.map(collision => collision.line)
     expect replay.misplaced?.change.line == model.wrong_line
     if model.wrong_line == line {
       expect replay.original.notes.map(note => note.id) == model.shown()

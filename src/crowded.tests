@@ -1,0 +1,77 @@
+// Makes sessions that collide many times before the old app shows a wrong order, which would end
+// the search for collisions. Edits that are simply generated seldom get that far.
+import random
+import ./model { Model }
+import ./old_board { Row }
+import ./sessions { Action, Edit, Spot }
+
+pub type Verb = add | move | remove
+
+// `model` has made all of the edits.
+pub data Session { rows: List<Row>, edits: List<Edit>, model: Model }
+
+pub fn Session.text(self) -> Text { @edits.map(change => "{change}\n").join("") }
+
+pub const mixed: List<Verb> = [:add, :add, :add, :move, :move, :remove]
+
+const tries = 80
+
+// Each edit's verb is one of `verbs`. Only the last few tries may leave a note in the wrong place.
+pub fn session(seed: Int, verbs: [Verb]) -> Session {
+  var rng = random.new(u64(seed))
+  rows = crowded_rows(edit rng)
+  var model = Model.new(rows), edits = List<Edit>()
+  for attempt in 0..tries {
+    change = random_edit(edit rng, verbs, model.meant, edits)
+    var changed = model
+    if not changed.apply(change) { continue }
+    if changed.wrong_line is not none and attempt < tries - 10 { continue }
+    if leaves_the_crowd(changed, change.id) and rng.chance(0.9) { continue }
+    model = changed
+    edits.push(change)
+  }
+
+  Session { rows, edits, model }
+}
+
+// Three notes in any order, with at most 32 floats in a gap.
+fn crowded_rows(edit rng: random.Rng) -> List<Row> {
+  ["A", "B", "C"].map(id => Row { id, position: 1.0 + F64.epsilon() * F64(rng.below(33)) })
+}
+
+// A note past an end opens a wide gap, where nothing collides for a long time.
+fn leaves_the_crowd(model: Model, id: Str) -> Bool {
+  model.oldest_first.any(note => note.id == id and not (1.0 <= note.position < 1.001))
+}
+
+fn random_edit(edit rng: random.Rng, verbs: [Verb], ids: [Text], earlier: [Edit]) -> Edit {
+  line = earlier.size + 1
+  id = rng.choice(ids) else return Edit { line, id: "n{line}", action: :add(:first) }
+
+  // Dropping beside the latest note keeps narrowing the same gap.
+  anchor = if earlier.last() is some(latest) and rng.chance(0.7) {
+    latest.id
+  } else {
+    ids[rng.below(ids.size)]
+  }
+
+  spot: Spot = match rng.below(20) {
+    0 => :first
+    1 => :last
+    2..=10 => :after(anchor)
+    else => :before(anchor)
+  }
+
+  match verbs[rng.below(verbs.size)] {
+    :add => Edit { line, id: "n{line}", action: :add(spot) }
+    :move => Edit { line, id, action: :move(spot) }
+    :remove => Edit { line, id, action: :remove }
+  }
+}
+
+// Tests that compare lists of collisions would pass on sessions that had none.
+test "the sessions are rich in collisions with long chains of causes" {
+  made = List.filled_by(100, seed => session(seed, mixed))
+  expect made.sum(each => each.model.collisions.count(found => found.causes.size >= 3)) >= 100
+  expect made.any(each => each.model.wrong_line is not none)
+}
