@@ -10,6 +10,10 @@ pub type Verb = add | move | remove
 // `model` has made all of the edits.
 pub data Session { rows: List<Row>, edits: List<Edit>, model: Model }
 
+pub fn Session.export(self) -> Text {
+  "id,position\n" + @rows.map(row => "{row.id},{row.position}\n").join("")
+}
+
 pub fn Session.text(self) -> Text { @edits.map(change => "{change}\n").join("") }
 
 pub const mixed: List<Verb> = [:add, :add, :add, :move, :move, :remove]

@@ -1,5 +1,6 @@
 // These tests run the real main on a simulated machine.
 import server/scenarios { CommandResult, run_command, start_command, write_file }
+import ./crowded
 
 fn with_tool(scene: fn()) { scenarios.run(main, autostart: false, scene) }
 
@@ -230,6 +231,110 @@ test "replay lists each edit that led to a collision once" with scenarios {
           line 3 and its causes, as above
 
       """)
+  })
+}
+
+test "a later collision refers back to the causes that it shares with an earlier one"
+    with scenarios {
+  with_tool(() => {
+    write_file("old.csv", "id,position\na,1\nz,1.0000000000000009\n")
+    session = "add b after a\nadd c after a\nadd d after a\nadd e after b\nadd f before z\n"
+    expect run_command("replay - --from old.csv", input: session).stdout.contains("""
+      Collision at line 3: add d after a
+        Its old position is 1, which isn't between a (1) and c (1.0000000000000002).
+        These edits narrowed the gap:
+          line 1: add b after a (halved a gap of 8.881784197001252e-16)
+          line 2: add c after a (halved a gap of 4.440892098500626e-16)
+
+      Collision at line 5: add f before z
+        Its old position is 1.0000000000000009, which isn't between e (1.0000000000000007) and z (1.0000000000000009).
+        These edits narrowed the gap:
+          line 1 and its causes, as above
+          line 4: add e after b (halved a gap of 4.440892098500626e-16)
+
+      """)
+  })
+}
+
+fn replay_crowded(session: crowded.Session, options: Str) -> CommandResult {
+  write_file("old.csv", session.export())
+  run_command("replay - --from old.csv {options}", input: session.text())
+}
+
+// The number at the start of a text.
+fn line_number(text: Str) -> Int {
+  text[..text.skip(0, ascii_set("0123456789"))].to_int() else panic("{text} has no line number")
+}
+
+// Reads a report as a person would, by looking up each "as above". Returns the lines of each
+// collision's causes, followed by its own.
+fn read_chains(report: Str) -> List<List<Int>> {
+  var chains = List<List<Int>>(), chain_by_line = Map<Int, List<Int>>()
+  for paragraph in report.split_text("\n\n") {
+    heading = paragraph.strip_prefix("Collision at line ") else continue
+    var chain = List<Int>()
+    causes = paragraph.lines().filter_map(line => line.strip_prefix("    line "))
+    for entry in causes + [heading.lines()[0]] {
+      line = line_number(entry)
+      if entry.ends_with("as above") {
+        chain += chain_by_line.get(line) else panic("line {line} isn't above")
+      } else {
+        if chain_by_line.has(line) { panic("line {line} is spelled out twice") }
+        chain.push(line)
+        chain_by_line[line] = chain
+      }
+    }
+
+    chains.push(chain)
+  }
+
+  chains
+}
+
+test "the report leads to every cause of each collision, and spells out no edit twice"
+    with scenarios {
+  session = crowded.session(each(0..100), crowded.mixed)
+  collisions = session.model.collisions
+  with_tool(() => {
+    report = replay_crowded(session, "").stdout
+    expect read_chains(report)
+      == collisions.map(found => found.causes.map(cause => cause.change.line) + [found.line])
+
+    for cause in collisions.flat_map(found => found.causes) {
+      spelled = "line {cause.change.line}: {cause.change}"
+      expect report.contains("Collision at {spelled}\n")
+        or report.contains("    {spelled} (halved a gap of {cause.gap})\n")
+    }
+  })
+}
+
+test "the command makes every edit, and reports the storage of the keys that it prints"
+    with scenarios {
+  session = crowded.session(each(0..40), crowded.mixed)
+  with_tool(() => {
+    rows = replay_crowded(session, "--keys").stdout
+      .lines()[1..]
+      .map(line => line.split(',').map(cell => Text(cell)))
+    expect rows.map(row => row[0]) == session.model.meant
+    for at in 1..rows.size { expect rows[at - 1][1] < rows[at][1] }
+
+    result = replay_crowded(session, "")
+    expect (result.exit_code, result.stderr)
+      == (if session.model.wrong_line is none { 0 } else { 1 }, "")
+    expect result.stdout.starts_with(
+      "Replayed {session.edits.size} edits, leaving {rows.size} note"
+    )
+
+    if rows.is_empty() {
+      expect result.stdout.ends_with("no notes are left, so the keys take 0 bytes.\n")
+      return
+    }
+
+    letters = rows.map(row => row[1]).join("").size
+    longest = rows.sorted_by(row => row[1].size)[rows.size - 1][1].size
+    expect result.stdout.contains("the new keys take {letters} byte")
+    expect result.stdout.contains("where old positions take {8 * rows.size} bytes.")
+    expect result.stdout.ends_with("the longest has {longest}.\n")
   })
 }
 
