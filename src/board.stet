@@ -19,6 +19,7 @@ pub spec fn shows_same_order(board: Board, original: OldBoard) -> Bool {
 
 pub fn Board.converted(original: OldBoard) -> Board {
   claim shows_same_order(result, original)
+  claim if original.has_distinct_ids() { result.has_distinct_ids() }
 
   spread = keys.spread(original.notes.size)
   Board {
@@ -64,6 +65,8 @@ pub Refusal is Shown {
 
 pub spec fn Board.ids(self) -> [Text] { @notes.map(note => note.id) }
 
+pub spec fn Board.has_distinct_ids(self) -> Bool { @notes.all_distinct(note => note.id) }
+
 spec fn Board.others(self, id: Str) -> [Note] { @notes.filter(note => note.id != id) }
 
 spec fn Board.has(self, id: Str) -> Bool {
@@ -101,6 +104,9 @@ pub fn Board.apply(edit self, change: Edit) -> Step {
 
   // The other notes keep their keys and their order.
   claim @others(change.id) == old @others(change.id)
+
+  // No note is ever on the board twice.
+  claim if old @has_distinct_ids() { @has_distinct_ids() }
 
   // The note is where it was dropped.
   claim if succeeds and change.action is :add(spot) | :move(spot) {

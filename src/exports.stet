@@ -7,12 +7,16 @@ pub data BadExport { line: Int, problem: Text }
 
 // Reads the columns id and position, and ignores any others.
 pub fn read_positions(text: Str) -> List<Row> {
+  claim if succeeds { result.all_distinct(row => row.id) }
+
   read_rows(text) catch csv.ParseError(e) {
     fail BadExport { line: e.line, problem: "{e.kind.message()}" }
   }
 }
 
 fn read_rows(text: Str) -> List<Row> {
+  claim if succeeds { result.all_distinct(row => row.id) }
+
   var reader = csv.named_reader(text, ',')
   if not reader.names.has("id") or not reader.names.has("position") {
     fail BadExport { line: 1, problem: "expected a header with the columns id and position" }
@@ -20,6 +24,9 @@ fn read_rows(text: Str) -> List<Row> {
 
   var rows = List<Row>(), ids = Set<Text>()
   while reader.next() {
+    invariant rows.all_distinct(row => row.id)
+    invariant every row in rows { ids.has(row.id) }
+
     line = reader.line
     id = reader.get("id") else panic("the header has an id")
     digits = reader.get("position") else panic("the header has a position")

@@ -21,9 +21,11 @@ pub type OldBoard { pub readonly notes: List<OldNote>, next_serial: Int }
 pub fn OldBoard.of(rows: [Row]) -> OldBoard {
   // Each row is here exactly once.
   claim is_permutation(result.notes, numbered(rows))
+  claim if rows.all_distinct(row => row.id) { result.has_distinct_ids() }
 
   var notes = numbered(rows)
   notes.sort_with((a, b) => shows_before(a, b))
+  proof permutation_distinct(notes, numbered(rows), note => note.id)
   OldBoard { notes, next_serial: rows.size }
 }
 
@@ -51,6 +53,8 @@ pub fn Placement.collides(self) -> Bool {
 }
 
 pub spec fn OldBoard.ids(self) -> [Text] { @notes.map(note => note.id) }
+
+pub spec fn OldBoard.has_distinct_ids(self) -> Bool { @notes.all_distinct(note => note.id) }
 
 // Returns none if the step removes its note. The claims hold whatever position Rust returns.
 pub fn OldBoard.apply(edit self, step: Step) -> Placement? {

@@ -19,6 +19,9 @@ pub type Replay {
   pub readonly collisions: List<Collision> = [],
   pub readonly misplaced: Misplaced? = none,
 }
+  // An id names one note, so a claim about it can't be met by another.
+  claim @board.has_distinct_ids()
+
   // Both versions show the same order until the old one produces a collision.
   claim if @collisions.is_empty() { shows_same_order(@board, @original) }
 
@@ -31,6 +34,7 @@ pub type Replay {
   claim every collision in @collisions { collision.placed.collides() }
 
 pub fn Replay.new(take original: OldBoard) -> Replay {
+  proved require original.has_distinct_ids()
   claim result.collisions.is_empty()
 
   Replay { board: Board.converted(original), original }
