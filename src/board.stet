@@ -67,7 +67,7 @@ pub spec fn Board.ids(self) -> [Text] { @notes.map(note => note.id) }
 
 pub spec fn Board.has_distinct_ids(self) -> Bool { @notes.all_distinct(note => note.id) }
 
-spec fn Board.others(self, id: Str) -> [Note] { @notes.filter(note => note.id != id) }
+pub spec fn Board.others(self, id: Str) -> [Note] { @notes.filter(note => note.id != id) }
 
 spec fn Board.has(self, id: Str) -> Bool {
   any note in @notes { note.id == id }
@@ -80,7 +80,7 @@ spec fn Board.has_spot(self, id: Str, spot: Spot) -> Bool {
   }
 }
 
-spec fn Board.allows(self, change: Edit) -> Bool {
+pub spec fn Board.allows(self, change: Edit) -> Bool {
   match change.action {
     :add(spot) => not @has(change.id) and @has_spot(change.id, spot)
     :move(spot) => @has(change.id) and @has_spot(change.id, spot)
@@ -88,12 +88,20 @@ spec fn Board.allows(self, change: Edit) -> Bool {
   }
 }
 
-spec fn Board.is_at(self, at: Int, spot: Spot) -> Bool {
+pub spec fn Board.is_at(self, at: Int, spot: Spot) -> Bool {
   match spot {
     :first => at == 0
     :last => at == @notes.size - 1
     :after(anchor) => 0 < at <= @notes.size and @notes[at - 1].id == anchor
     :before(anchor) => 0 <= at + 1 < @notes.size and @notes[at + 1].id == anchor
+  }
+}
+
+// Whether the board shows what the edit asked for.
+pub spec fn Board.shows(self, change: Edit) -> Bool {
+  match change.action {
+    :add(spot) | :move(spot) => any at, note in @notes { note.id == change.id and @is_at(at, spot) }
+    :remove => not @has(change.id)
   }
 }
 

@@ -41,6 +41,14 @@ pub fn Replay.new(take original: OldBoard) -> Replay {
 }
 
 pub fn Replay.apply(edit self, change: Edit) {
+  // Every edit that names the right notes is made, even after the old version has stopped.
+  claim succeeds == old @board.allows(change)
+  claim if succeeds { @board.shows(change) }
+  claim if fails { identical(self, old self) }
+
+  // The other notes keep their keys and their order.
+  claim @board.others(change.id) == old @board.others(change.id)
+
   // The report is about the first wrong order, and the edit that caused it.
   claim if old @misplaced is not none { @misplaced == old @misplaced }
   claim if old @misplaced is none and @misplaced is some(wrong) { wrong.change == change }
