@@ -17,6 +17,11 @@ pub spec fn shows_same_order(board: Board, original: OldBoard) -> Bool {
     and every at, note in board.notes { note.id == original.notes[at].id }
 }
 
+// An edit's claims are about the list of ids, which is easier to compare whole.
+pub proof fn same_order_is_same_ids(board: Board, original: OldBoard) {
+  claim shows_same_order(board, original) == (board.ids() == original.ids())
+}
+
 pub fn Board.converted(original: OldBoard) -> Board {
   claim shows_same_order(result, original)
   claim if original.has_distinct_ids() { result.has_distinct_ids() }

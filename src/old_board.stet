@@ -13,8 +13,12 @@ pub fn shows_before(a: OldNote, b: OldNote) -> Bool {
 }
 
 pub type OldBoard { pub readonly notes: List<OldNote>, next_serial: Int }
+  // This spells the order out, so that a slip in `shows_before` can't change it too.
   claim every j in 0..@notes.size {
-    every i in 0..j { not shows_before(@notes[j], @notes[i]) }
+    every i in 0..j {
+      @notes[i].position <= @notes[j].position
+        and (@notes[i].position != @notes[j].position or @notes[i].serial <= @notes[j].serial)
+    }
   }
 
 // The rows are in the order that their notes were made.
@@ -61,6 +65,10 @@ pub fn OldBoard.apply(edit self, step: Step) -> Placement? {
   proved require step.fits(@notes.size)
   claim (result is none) == (step.to is none)
   claim @ids() == stepped(old @ids(), Step { ..step, to: result?.shown_at })
+  claim if result is some(placed) {
+    placed.shown_at < @notes.size and @notes[placed.shown_at].id == step.id
+  }
+
   claim if result is some(placed) and not placed.collides() { step.to == placed.shown_at }
 
   serial = if step.from is some(from) { @remove(from) } else { @new_serial() }

@@ -1,5 +1,5 @@
 // Makes each edit in both versions, and notes where they part.
-import ./board { Board, shows_same_order }
+import ./board { Board, same_order_is_same_ids, shows_same_order }
 import ./history { History }
 import ./old_board { OldBoard, Placement }
 import ./sessions { Edit }
@@ -31,6 +31,13 @@ pub type Replay {
     wrong.shown_at != wrong.meant_at and not @collisions.is_empty()
   }
 
+  // The old app shows the reported note just where the report says.
+  claim if @misplaced is some(wrong) {
+    wrong.shown_at < @original.notes.size
+      and @original.notes[wrong.shown_at].id == wrong.change.id
+      and wrong.shown_after == @original.notes.get(wrong.shown_at - 1)?.id
+  }
+
   claim every collision in @collisions { collision.placed.collides() }
 
 pub fn Replay.new(take original: OldBoard) -> Replay {
@@ -53,9 +60,19 @@ pub fn Replay.apply(edit self, change: Edit) {
   claim if old @misplaced is not none { @misplaced == old @misplaced }
   claim if old @misplaced is none and @misplaced is some(wrong) { wrong.change == change }
 
+  // There's no false alarm: the orders really differ, and the keys put the note at `meant_at`.
+  claim if old @misplaced is none and @misplaced is some(wrong) {
+    not shows_same_order(@board, @original)
+      and wrong.meant_at < @board.notes.size
+      and @board.notes[wrong.meant_at].id == change.id
+  }
+
+  proof same_order_is_same_ids(@board, @original)
   step = @board.apply(change)
   if @misplaced is not none { return }
-  placed = @original.apply(step) else return
+  placement = @original.apply(step)
+  proof same_order_is_same_ids(@board, @original)
+  placed = placement else return
   drop = @history.record(change, placed)
   if placed.collides() { @collisions.push(Collision { change, placed, drop }) }
   if step.to is some(meant_at) and meant_at != placed.shown_at {
