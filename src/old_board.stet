@@ -60,6 +60,16 @@ pub spec fn OldBoard.ids(self) -> [Text] { @notes.map(note => note.id) }
 
 pub spec fn OldBoard.has_distinct_ids(self) -> Bool { @notes.all_distinct(note => note.id) }
 
+// Whether a note's position is strictly between those of the notes that show beside it. The claims
+// judge `Placement.collides` by this, so the two mustn't be merged.
+pub spec fn OldBoard.stands_apart(self, id: Str) -> Bool {
+  every at in 1..@notes.size {
+    if @notes[at - 1].id == id or @notes[at].id == id {
+      @notes[at - 1].position < @notes[at].position
+    }
+  }
+}
+
 // Returns none if the step removes its note. The claims hold whatever position Rust returns.
 pub fn OldBoard.apply(edit self, step: Step) -> Placement? {
   proved require step.fits(@notes.size)
@@ -70,6 +80,9 @@ pub fn OldBoard.apply(edit self, step: Step) -> Placement? {
   }
 
   claim if result is some(placed) and not placed.collides() { step.to == placed.shown_at }
+  claim if result is some(placed) and step.to == placed.shown_at and @has_distinct_ids() {
+    placed.collides() == not @stands_apart(step.id)
+  }
 
   serial = if step.from is some(from) { @remove(from) } else { @new_serial() }
   to = try step.to
@@ -94,6 +107,9 @@ fn OldBoard.insert(edit self, to: Size, id: Str, serial: Int) -> Placement {
   claim result.shown_at <= old @notes.size
   claim @ids() == (old @ids())[..result.shown_at] + [id] + (old @ids())[result.shown_at..]
   claim result.collides() or result.shown_at == to
+  claim if result.shown_at == to and @has_distinct_ids() {
+    result.collides() == not @stands_apart(id)
+  }
 
   previous: OldNote? = @notes.get(to - 1)
   next: OldNote? = @notes.get(to)

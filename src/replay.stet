@@ -56,6 +56,19 @@ pub fn Replay.apply(edit self, change: Edit) {
   // The other notes keep their keys and their order.
   claim @board.others(change.id) == old @board.others(change.id)
 
+  // Until the old version stops, a drop is a collision unless its note shows in the right place,
+  // strictly between its neighbors' positions. Nothing else is one, and none is forgotten.
+  claim if succeeds
+      and old @misplaced is none
+      and change.action is not :remove
+      and not (shows_same_order(@board, @original) and @original.stands_apart(change.id)) {
+    @collisions.size == old @collisions.size + 1
+      and identical(@collisions[..@collisions.size - 1], old @collisions[..])
+      and @collisions[@collisions.size - 1].change == change
+  } else {
+    identical(@collisions, old @collisions)
+  }
+
   // The report is about the first wrong order, and the edit that caused it.
   claim if old @misplaced is not none { @misplaced == old @misplaced }
   claim if old @misplaced is none and @misplaced is some(wrong) { wrong.change == change }
