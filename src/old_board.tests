@@ -9,6 +9,8 @@ fn board_at(positions: [Position]) -> OldBoard {
 fn OldBoard.shown(self) -> Text { @notes.map(note => note.id).join("") }
 
 fn OldBoard.drop_note(edit self, id: Str, from: Size?, to: Size) -> Placement {
+  require Step { id, from, to }.fits(@notes.size)
+
   @apply(Step { id, from, to }) else panic("the note wasn't removed")
 }
 

@@ -4,6 +4,8 @@ import ./old_board { Row }
 import ./sessions { Action, Spot }
 
 fn replayed(rows: [Row], session: Str) -> Replay {
+  require Set.of(rows.map(row => row.id)).size == rows.size
+
   var replay = Replay.new(OldBoard.of(rows))
   for change in sessions.parse(session) { replay.apply(change) }
   replay
