@@ -346,11 +346,39 @@ test "an id can't send an escape code to the terminal through the report" with s
   })
 }
 
+test "a bad line refuses the session even after a wrong order" with scenarios {
+  with_tool(() => {
+    write_file("old.csv", "id,position\na,7\nz,7\n")
+    options = each("", "--keys")
+    expect run_command("replay - --from old.csv {options}", input: "add b after a\nremove c")
+      == CommandResult { exit_code: 2, stderr: "room: -:2: there's no note c\n" }
+  })
+}
+
+test "ids that differ only in case or spaces are different notes" with scenarios {
+  with_tool(() => {
+    write_file("old.csv", "id,position\na,7\nA,7\n a,7\n")
+    session = "remove A\nadd 'a ' before ' a'"
+    expect run_command("replay - --from old.csv --keys", input: session).stdout
+      == "id,key\na,f\na ,n\n a,v\n"
+    expect run_command("replay - --from old.csv", input: session).stdout
+      .contains("First wrongly ordered note: 'a ', at line 2\n")
+  })
+}
+
 test "replay says what's wrong with its input" with scenarios {
   with_tool(() => {
     write_file("session", "add a last\n\nmove a after b\n")
     expect run_command("replay session")
       == CommandResult { exit_code: 2, stderr: "room: session:3: there's no note b\n" }
+    expect is_refused(
+      run_command("replay -", input: "add a last\nadd a first"),
+      "-:2: there's already a note a\n",
+    )
+    expect is_refused(
+      run_command("replay -", input: "add a after a"),
+      "-:1: a can't go beside itself\n",
+    )
     expect is_refused(run_command("replay -", input: "drag a"), "-:1: expected add NOTE SPOT")
     expect is_refused(run_command("replay - --from -"), "only one of the files")
   })
