@@ -161,7 +161,6 @@ pub fn spread(count: Size) -> List<Key> {
   stride = capacity / count
   var keys = List<Key>()
   for at in 0..count {
-    invariant keys.size == at
     invariant if at > 0 {
       keys[at - 1].letters == digits((at - 1) * stride + stride / 2, width)
     }

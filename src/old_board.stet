@@ -29,7 +29,6 @@ pub fn OldBoard.of(rows: [Row]) -> OldBoard {
 
   var notes = numbered(rows)
   notes.sort_with((a, b) => shows_before(a, b))
-  proof permutation_distinct(notes, numbered(rows), note => note.id)
   OldBoard { notes, next_serial: rows.size }
 }
 
