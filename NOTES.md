@@ -25,7 +25,9 @@
 - A tie among the starting positions isn't a collision, but a drop into it is. So is a step that a
   huge position swallows, and a midpoint that overflows.
 - A collision's causes are the chain of edits that left its gap, each splitting a narrower gap than
-  the one before. An edit whose narrowing was later undone isn't listed.
+  the one before. An edit whose narrowing was later undone isn't listed. That goes by the gap's
+  size: once it's as wide again as the gap that the edit split, the edit is left out. So an edit can
+  be listed though its note has since been moved or removed.
 - Storage counts a byte for each letter of the final keys, and 8 for each old position. It leaves
   out any length that a database keeps with a text.
 - A bad line anywhere in a session refuses the whole session, and no report is printed.

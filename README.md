@@ -67,15 +67,31 @@ Converting a million notes takes about a second. An edit takes time in proportio
 ## What's proved
 - For any two keys in order, and at either end, making a key succeeds and gives a valid key that
   sorts strictly between its neighbors.
-- An edit leaves every other note's key and order alone, and puts its note where it was dropped. It's
-  refused only if it names a missing note, adds one twice or puts one beside itself.
+- No two notes that are read from an export share an id, and no edit makes two share one.
 - Conversion gives every row a key, and the keys sort as the positions did, with ties in row order.
-- Whatever position Rust returns, both versions have the same order until a collision is recorded,
-  and until a wrongly ordered note is. That first note is never replaced by a later one.
+- Each edit that a replay is given is made, even after the old version has stopped. Its note is then
+  where it was dropped, or gone if it was removed, and every other note keeps its key and order.
+- An edit is refused just when it names a missing note, adds one twice or puts one beside itself,
+  and then nothing changes.
+
+These hold whatever position Rust returns:
+- Both versions have the same order until a collision is recorded, and until a wrongly ordered note
+  is. That first note is never replaced by a later one.
+- Until the old version stops, a drop is recorded as a collision unless its note shows in the right
+  place, strictly between its neighbors' positions. No other edit is, and no collision is lost.
+- When a wrongly ordered note is recorded, the two orders really differ. The keys have that note in
+  the place that it's said to belong in, and the old version has it in the other place that's given.
+
+The proofs stop at what `Replay.apply` records and `Board.converted` returns, so they say nothing of
+what's printed. Apart from making a key, they cover only calls that don't panic.
 
 ## What's only tested
 - The Rust function. That it never returns NaN is checked on every call.
-- Which edits count as collisions, and that the old app really shows the reported note in the wrong
-  place. Both are compared with a separate model, on generated sessions.
-- The list of edits that narrowed a gap, the sizes of keys, and the storage figures.
-- Reading CSV and sessions, refusing repeated ids, the command line, and all that's printed.
+- That the old version asks Rust about the right neighbors and stores its answer, leaves the other
+  positions alone, and keeps each note's age for ties. It's compared with a separate model.
+- The edits that narrowed a gap. On sessions that are generated to collide often, they're compared
+  with the model's, both as recorded and as read back from the report. Where notes are only added,
+  they're also compared with the edits after which the gap was smaller.
+- The sizes of keys, and the storage figures, which are compared with the keys that `--keys` prints.
+- That the command hands every edit of a session to the replay, in order.
+- Reading CSV and sessions, the command line, exit codes, and all that's printed.
