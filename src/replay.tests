@@ -67,6 +67,26 @@ test "an edit whose narrowing was undone isn't a cause" {
   expect cause_lines(with_room(3), session + "\nadd g after c") == [1, 4, 5, 6]
 }
 
+// Notes whose positions are this many floats above 1.
+fn floats_apart(notes: [(Str, u8)]) -> List<Row> {
+  notes.map(((id, floats)) => Row { id, position: 1.0 + F64.epsilon() * F64(floats) })
+}
+
+test "edits are still causes once their gap has joined an old tie" {
+  rows = floats_apart([("A", 0), ("X", 9), ("M", 0), ("Z", 8)])
+  narrowing = "add b after M\nadd c after M\nadd d after M\n"
+  replay = replayed(rows, narrowing + "move X after A\nremove M\nadd y after X")
+  expect replay.collisions.map(collision => replay.lines_behind(collision)) == [[], [1, 2, 3]]
+}
+
+test "one late drop in a small gap doesn't hide the edits that used up the wide one beside it" {
+  rows = floats_apart([("A", 0), ("M", 4), ("Z", 68)])
+  narrowing = List.filled_by(6, at => "add n{at} after M\n").join("")
+  joining = "add b after A\n" + each("remove M", "move M last")
+  session = narrowing + joining + "\nadd c after b\nadd d after c"
+  expect cause_lines(rows, session) == [1, 2, 3, 4, 5, 9]
+}
+
 test "no edit is blamed for an overflow" {
   rows = [Row { id: "A", position: 0.0 }, Row { id: "Z", position: 1.7e308 }]
   expect cause_lines(rows, "add b after A\nadd c after b").is_empty()
