@@ -6,6 +6,7 @@ import ./old_board { Row }
 import ./sessions { Action, Edit, Spot }
 
 pub type Verb = add | move | remove
+pub type Spacing = similar | lopsided
 
 // `model` has made all of the edits.
 pub data Session { rows: List<Row>, edits: List<Edit>, model: Model }
@@ -21,9 +22,13 @@ pub const mixed: List<Verb> = [:add, :add, :add, :move, :move, :remove]
 const tries = 80
 
 // Each edit's verb is one of `verbs`. Only the last few tries may leave a note in the wrong place.
-pub fn session(seed: Int, verbs: [Verb]) -> Session {
+pub fn session(seed: Int, verbs: [Verb], spacing: Spacing = :similar) -> Session {
   var rng = random.new(u64(seed))
-  rows = crowded_rows(edit rng)
+  rows = match spacing {
+    :similar => crowded_rows(edit rng)
+    :lopsided => lopsided_rows(edit rng)
+  }
+
   var model = Model.new(rows), edits = List<Edit>()
   for attempt in 0..tries {
     change = random_edit(edit rng, verbs, model.meant, edits)
@@ -41,6 +46,17 @@ pub fn session(seed: Int, verbs: [Verb]) -> Session {
 // Three notes in any order, with at most 32 floats in a gap.
 fn crowded_rows(edit rng: random.Rng) -> List<Row> {
   ["A", "B", "C"].map(id => Row { id, position: 1.0 + F64.epsilon() * F64(rng.below(33)) })
+}
+
+// Tight pairs of notes, with wider gaps between the pairs, as an export has after long use.
+fn lopsided_rows(edit rng: random.Rng) -> List<Row> {
+  var rows = List<Row>(), floats = 0
+  for at, id in ["A", "B", "C", "D", "E", "F"] {
+    floats += if at % 2 == 0 { 4 + rng.below(13) } else { rng.below(4) }
+    rows.push(Row { id, position: 1.0 + F64.epsilon() * F64(floats) })
+  }
+
+  rows
 }
 
 // A note past an end opens a wide gap, where nothing collides for a long time.

@@ -5,7 +5,7 @@ import ./sessions { Edit }
 // An edit that dropped a note between two others, which were `gap` apart.
 pub data Split { change: Edit, gap: F64 }
 
-// `line` is the edit that placed the note, and `splits` are all those that led to its position.
+// `line` is the edit that placed the note, and `splits` are those that narrowed the gap after it.
 pub data ModelNote { id: Text, position: F64, line: Int? = none, splits: List<Split> = [] }
 
 pub data ModelCollision { line: Int, causes: List<Split> }
@@ -40,6 +40,7 @@ pub fn Model.apply(edit self, change: Edit) -> Bool {
   if @meant.has(change.id) == (change.action is :add(_)) { return false }
   others = @meant.filter(id => id != change.id)
   (:add(spot) | :move(spot)) = change.action else {
+    @join_gaps_around(change.id)
     @meant = others
     @oldest_first.retain(note => note.id != change.id)
     return true
@@ -52,10 +53,36 @@ pub fn Model.apply(edit self, change: Edit) -> Bool {
     :before(anchor) => others.find(anchor) else return false
   }
 
+  @join_gaps_around(change.id)
   @meant = others
   @meant.insert(at, change.id)
   if @wrong_line is none { @give_position(at, change) }
   true
+}
+
+fn Model.set_splits(edit self, id: Str, splits: [Split]) {
+  for edit note in @oldest_first {
+    if note.id == id { note.splits = copy splits }
+  }
+}
+
+fn Model.join_gaps_around(edit self, id: Str) {
+  at = @meant.find(id) else return
+  low = @note_at(at - 1) else return
+  var best = List<Split>()
+  if @note_at(at) is some(note) and @note_at(at + 1) is some(high) {
+    for side in [low, note] {
+      splits = side.splits.filter(split => split.gap > high.position - low.position)
+      if rank(splits) > rank(best) { best = splits }
+    }
+  }
+
+  @set_splits(low.id, best)
+}
+
+// The splits that began with the wider gap win, and then those that went on later.
+fn rank(splits: [Split]) -> (F64, Int) {
+  (splits.first()?.gap else 0.0, splits.last()?.change.line else 0)
 }
 
 fn Model.give_position(edit self, at: Int, change: Edit) {
@@ -71,9 +98,9 @@ fn Model.give_position(edit self, at: Int, change: Edit) {
   var causes = List<Split>(), placed = ModelNote { id: change.id, position, line: change.line }
   if previous is some(low) and next is some(high) and position.is_finite() {
     gap = high.position - low.position
-    later = if (low.line else -1) > (high.line else -1) { low } else { high }
-    causes = later.splits.filter(split => split.gap > gap)
+    causes = low.splits.filter(split => split.gap > gap)
     placed.splits = causes + [Split { change, gap }]
+    @set_splits(low.id, placed.splits)
   }
 
   if change.action is :add(_) { @oldest_first.push(placed) }

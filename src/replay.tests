@@ -1,5 +1,5 @@
-import ./crowded { Verb }
-import ./model { Model }
+import ./crowded { Spacing, Verb }
+import ./model { Model, ModelNote }
 import ./old_board { Row }
 import ./sessions { Action, Spot }
 
@@ -93,7 +93,7 @@ test "no edit is blamed for an overflow" {
 }
 
 test "each collision has the causes that the model gives it" {
-  session = crowded.session(each(0..300), crowded.mixed)
+  session = crowded.session(each(0..300), crowded.mixed, each(Spacing.all))
   replay = replayed(session.rows, session.text())
   expect replay.collisions.map(collision => (collision.change.line, replay.lines_behind(collision)))
     == session.model.collisions.map(
@@ -124,6 +124,45 @@ test "while notes are only added, the causes are just the edits that made the ga
     }
 
     expect replay.lines_behind(collision) == narrowing
+  }
+}
+
+// The distance between the nearest notes on each side of a stretch that has none inside it.
+fn room_around(notes: [ModelNote], low: F64, high: F64) -> F64 {
+  positions = notes.map(note => note.position)
+  (positions.filter(position => position >= high).min() else F64.infinity())
+    - (positions.filter(position => position <= low).max() else -F64.infinity())
+}
+
+// The most room that a stretch had before an edit took some for good, or 0 if none did by line
+// `end`.
+fn room_before_squeeze(session: crowded.Session, low: F64, high: F64, end: Int) -> F64 {
+  var model = Model.new(session.rows), most = 0.0
+  for change in session.edits.filter(change => change.line <= end) {
+    room = room_around(model.oldest_first.filter(note => note.id != change.id), low, high)
+    if room >= most { most = 0.0 }
+    _ = model.apply(change)
+    is_squeezed = room.is_finite() and room_around(model.oldest_first, low, high) < room
+    if is_squeezed and change.line < end { most = max(most, room) }
+  }
+
+  most
+}
+
+// This looks only at positions, so it too can't share a mistake about which gap has which causes.
+test "whatever is moved or removed, the causes account for all the room that a collision lost" {
+  session = crowded.session(each(0..300), crowded.mixed, each(Spacing.all))
+  replay = replayed(session.rows, session.text())
+  for collision in replay.collisions {
+    low = collision.placed.previous?.position else continue
+    high = collision.placed.next?.position else continue
+    if low == high { continue }  // A tie is on the edge of two gaps, so it has no one spot.
+    causes = replay.history.causes(collision.drop, Set())
+    gaps = causes.filter_map(index => replay.history.drops[index].gap) + [high - low]
+    expect gaps[0] >= room_before_squeeze(session, low, high, collision.change.line)
+
+    // No step is missing. At worst, a midpoint rounds to leave one float out of three.
+    for at in 1..gaps.size { expect gaps[at - 1] / 3.0 <= gaps[at] < gaps[at - 1] }
   }
 }
 
