@@ -28,6 +28,8 @@
   the one before. An edit whose narrowing was later undone isn't listed. That goes by the gap's
   size: once it's as wide again as the gap that the edit split, the edit is left out. So an edit can
   be listed though its note has since been moved or removed.
+- Moving or removing a note joins the two gaps beside it. The joined gap keeps the chain that began
+  with the wider gap, or the one with the later edit if they began alike.
 - Storage counts a byte for each letter of the final keys, and 8 for each old position. It leaves
   out any length that a database keeps with a text.
 - A bad line anywhere in a session refuses the whole session, and no report is printed.

@@ -1,35 +1,60 @@
 // Remembers which edit left each gap between old positions, to trace a collision to its causes.
 //
-// A gap was left by the edit that placed the later of its two notes. That edit split a gap which
-// another had left, and so on, back to a step at an end or to the starting positions.
-import ./old_board { Placement }
+// That edit split a gap which another had left, and so on, back to a step at an end or to the
+// starting positions. Taking a note out joins two gaps, which may each have such a chain.
+import ./old_board { OldBoard, Placement }
 import ./sessions { Edit }
 
 // An edit that gave a note a position. `gap` is the distance between its neighbors, or none at an
 // end. `cause` is the index of the latest drop in its chain that split a wider gap, so a drop that
-// didn't help to narrow this one is left out.
-pub data Drop { change: Edit, gap: F64?, cause: Size? }
+// didn't help to narrow this one is left out. `first` is the index of the chain's first drop.
+pub data Drop { change: Edit, gap: F64?, cause: Size?, first: Size }
 
-pub type History { pub readonly drops: List<Drop> = [], latest_by_serial: Map<Int, Size> = Map() }
+pub type History {
+  pub readonly drops: List<Drop> = [],
+  latest_after: Map<Int, Size> = Map(),  // the drop that left the gap after a note, by its serial
+}
 
 pub fn History.new() -> History { History {} }
 
 // Returns the index of the new drop.
 pub fn History.record(edit self, change: Edit, placed: Placement) -> Size {
-  var drop = Drop { change, gap: none, cause: none }
+  index = @drops.size
+  var drop = Drop { change, gap: none, cause: none, first: index }
   if placed.previous is some(previous) and placed.next is some(next) {
     gap = next.position - previous.position
-    later = [previous.serial, next.serial].filter_map(serial => @latest_by_serial.get(serial)).max()
     drop.gap = gap
 
     // A midpoint that overflows has nothing to do with the size of the gap.
-    if placed.note.position.is_finite() { drop.cause = @first_wider(later, gap) }
+    if placed.note.position.is_finite() {
+      drop.cause = @first_wider(@latest_after.get(previous.serial), gap)
+    }
+
+    if drop.cause is some(cause) { drop.first = @drops[cause].first }
+    @latest_after[previous.serial] = index
+    @latest_after[placed.note.serial] = index
   }
 
-  index = @drops.size
-  @latest_by_serial[placed.note.serial] = index
   @drops.push(drop)
   index
+}
+
+// Joins the gaps around a note that's about to leave the board. The chain that began with the wider
+// gap is kept, since it accounts for more of the lost room. Keeping both would make a sweep through
+// a list take quadratic time and memory.
+pub fn History.take_out(edit self, board: OldBoard, at: Size) {
+  following = @latest_after.swap_remove(board.notes[at].serial)
+  previous = board.notes.get(at - 1) else return
+  preceding = @latest_after.swap_remove(previous.serial)
+  next = board.notes.get(at + 1) else return
+  gap = next.position - previous.position
+  chains = [preceding, following].filter_map(latest => @first_wider(latest, gap))
+  kept = chains.max_by(latest => (@first_gap(latest), latest)) else return
+  @latest_after[previous.serial] = kept
+}
+
+fn History.first_gap(self, latest: Size) -> F64 {
+  @drops[@drops[latest].first].gap else panic("a chain's drops split gaps")
 }
 
 fn History.first_wider(self, start: Size?, gap: F64) -> Size? {

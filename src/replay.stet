@@ -83,6 +83,7 @@ pub fn Replay.apply(edit self, change: Edit) {
   proof same_order_is_same_ids(@board, @original)
   step = @board.apply(change)
   if @misplaced is not none { return }
+  if step.from is some(from) { @history.take_out(@original, from) }
   placement = @original.apply(step)
   proof same_order_is_same_ids(@board, @original)
   placed = placement else return
