@@ -21,3 +21,8 @@ test "a damaged export is refused with its line" {
     ..,
   }
 }
+
+test "other columns are ignored even if they share a name" {
+  expect read_positions("id,name,position,name\na,Milk,1,Shopping\n")
+    == [Row { id: "a", position: 1.0 }]
+}
