@@ -26,3 +26,26 @@ test "other columns are ignored even if they share a name" {
   expect read_positions("id,name,position,name\na,Milk,1,Shopping\n")
     == [Row { id: "a", position: 1.0 }]
 }
+
+type Column = id | position | title | note_id
+
+test "an export is read just when it has one id and one position, whatever else it has" (
+  other_cell: Text,
+) {
+  columns = List.filled_by(each(1..=4), _ => each(Column.all))
+  var writer = csv.Writer.for_programs(',')
+  writer.write_row(columns.map(column => column.name))
+  writer.write_row(columns.map(column => match column {
+    :id => "a"
+    :position => "2"
+    :title | :note_id => other_cell[..]
+  }))
+
+  text = writer.take_text()
+  if columns.count(column => column is :id) == 1
+      and columns.count(column => column is :position) == 1 {
+    expect read_positions(text) == [Row { id: "a", position: 2.0 }]
+  } else {
+    expect read_positions(text) fails BadExport { line: 1, .. }
+  }
+}
