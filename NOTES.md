@@ -17,8 +17,9 @@
 
 ## Other rules
 - Positions are compared as 64-bit floats, so -0 ties with 0, as do decimals that round alike.
-- An export is refused if a position isn't finite, or an id is empty or repeated. Its other columns
-  are ignored, and aren't copied to the output.
+- An export is refused if a position isn't finite, an id is empty or repeated, two columns are called
+  id or position, or any of it isn't UTF-8. Its other columns are ignored, even if they share a name,
+  and aren't copied to the output.
 - Ids are compared exactly, including case and spaces.
 - A moved note keeps its age for ties. One that's removed and added again is new.
 - A note that's dropped where it already is still gets a new position and key.

@@ -17,10 +17,12 @@ pub fn read_positions(text: Str) -> List<Row> {
 fn read_rows(text: Str) -> List<Row> {
   claim if succeeds { result.all_distinct(row => row.id) }
 
-  var reader = csv.named_reader(text, ',')
-  if not reader.names.has("id") or not reader.names.has("position") {
-    fail BadExport { line: 1, problem: "expected a header with the columns id and position" }
-  }
+  // A named reader would refuse other columns that share a name.
+  var reader = csv.reader(text, ',')
+  _ = reader.next()
+  column_count = reader.row.size
+  id_at = find_column(reader, "id")
+  position_at = find_column(reader, "position")
 
   var rows = List<Row>(), ids = Set<Text>()
   while reader.next() {
@@ -28,9 +30,9 @@ fn read_rows(text: Str) -> List<Row> {
     invariant every row in rows { ids.has(row.id) }
 
     line = reader.line
-    id = reader.get("id") else panic("the header has an id")
-    digits = reader.get("position") else panic("the header has a position")
-    position = digits.trim().to_float()
+    if reader.row.size != column_count { fail csv.ParseError { line, kind: :wrong_cell_count } }
+    id = reader.row[id_at]
+    position = reader.row[position_at].trim().to_float()
       else fail BadExport { line, problem: "the position isn't a finite number" }
     if id.is_empty() { fail BadExport { line, problem: "the id is empty" } }
     if ids.has(id) {
@@ -42,6 +44,16 @@ fn read_rows(text: Str) -> List<Row> {
   }
 
   rows
+}
+
+fn find_column(header: csv.Reader, name: Str) -> Size {
+  line = header.line
+  if header.row.count(cell => cell == name) > 1 {
+    fail BadExport { line, problem: "two columns are called {name}" }
+  }
+
+  header.row.find_where(cell => cell == name)
+    else fail BadExport { line, problem: "expected a header with the columns id and position" }
 }
 
 pub fn write_keys(board: Board) -> Text {
