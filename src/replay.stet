@@ -44,6 +44,9 @@ pub fn Replay.new(take original: OldBoard) -> Replay {
   proved require original.has_distinct_ids()
   claim result.collisions.is_empty()
 
+  // Both versions start with all of the notes, in the order that the user saw.
+  claim identical(result.original, original) and shows_same_order(result.board, original)
+
   Replay { board: Board.converted(original), original }
 }
 
