@@ -16,7 +16,8 @@ Leave out `--after` for the top of the list, and `--before` for the bottom.
 
 A key is letters from a to z, and never ends in a. Sort keys by their bytes, and not by a language's
 rules. Drops at an end, or in a row in one gap, keep keys short: 100,000 add under 10 letters. A
-zigzag into one gap adds a letter for every four drops.
+zigzag into one gap adds a letter for every four drops, and one that turns after every second drop
+can add a letter for each. A key's size has no limit, so don't store it in a column that has one.
 
 ## Convert positions
 The input is CSV with the columns `id` and `position`. Notes that tie stay in the order of their
@@ -69,6 +70,7 @@ Converting a million notes takes about a second. An edit takes time in proportio
   sorts strictly between its neighbors.
 - No two notes that are read from an export share an id, and no edit makes two share one.
 - Conversion gives every row a key, and the keys sort as the positions did, with ties in row order.
+- A replay starts with all the notes that it's given, in the same order.
 - Each edit that a replay is given is made, even after the old version has stopped. Its note is then
   where it was dropped, or gone if it was removed, and every other note keeps its key and order.
 - An edit is refused just when it names a missing note, adds one twice or puts one beside itself,
@@ -91,7 +93,8 @@ what's printed. Apart from making a key, they cover only calls that don't panic.
   positions alone, and keeps each note's age for ties. It's compared with a separate model.
 - The edits that narrowed a gap. On sessions that are generated to collide often, they're compared
   with the model's, both as recorded and as read back from the report. Where notes are only added,
-  they're also compared with the edits after which the gap was smaller.
+  they're also compared with the edits after which the gap was smaller. With moves and removals,
+  they're checked to account for all the room that was lost, except for a drop into a tie.
 - The sizes of keys, and the storage figures, which are compared with the keys that `--keys` prints.
 - That the command hands every edit of a session to the replay, in order.
 - Reading CSV and sessions, the command line, exit codes, and all that's printed.
