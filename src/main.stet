@@ -68,9 +68,12 @@ fn run_replay(session: cli.FileOrDash, options: Replaying) -> u8 {
   original = if options.from is some(from) { read_old_board(from) } else { OldBoard.of([]) }
   text = read_text(session)
   edits = sessions.parse(text) catch e { fail bad_line(session, e.line, e.problem) }
+  row_count = original.notes.size
   var replay = Replay.new(original)
-  for change in edits {
-    replay.apply(change) catch refusal { fail bad_line(session, change.line, "{refusal}") }
+  for at, change in edits {
+    replay.apply(change, serial: row_count + at) catch refusal {
+      fail bad_line(session, change.line, "{refusal}")
+    }
   }
 
   print(

@@ -5,14 +5,14 @@ import ./steps { Step, stepped }
 // A note as the old app exports it.
 pub data Row { id: Text, position: Position }
 
-// `serial` counts the notes that were made before this one.
+// A note that was made later has a higher `serial`.
 pub data OldNote { id: Text, position: Position, serial: Int }
 
 pub fn shows_before(a: OldNote, b: OldNote) -> Bool {
   a.position < b.position or (a.position == b.position and a.serial < b.serial)
 }
 
-pub type OldBoard { pub readonly notes: List<OldNote>, next_serial: Int }
+pub type OldBoard { pub readonly notes: List<OldNote> }
   // This spells the order out, so that a slip in `shows_before` can't change it too.
   claim every j in 0..@notes.size {
     every i in 0..j {
@@ -29,7 +29,7 @@ pub fn OldBoard.of(rows: [Row]) -> OldBoard {
 
   var notes = numbered(rows)
   notes.sort_with((a, b) => shows_before(a, b))
-  OldBoard { notes, next_serial: rows.size }
+  OldBoard { notes }
 }
 
 pub fn numbered(rows: [Row]) -> List<OldNote> {
@@ -69,8 +69,9 @@ pub spec fn OldBoard.stands_apart(self, id: Str) -> Bool {
   }
 }
 
-// Returns none if the step removes its note. The claims hold whatever position Rust returns.
-pub fn OldBoard.apply(edit self, step: Step) -> Placement? {
+// Returns none if the step removes its note. A note that's new to the board gets `new_serial`. The
+// claims hold whatever position Rust returns.
+pub fn OldBoard.apply(edit self, step: Step, new_serial: Int) -> Placement? {
   proved require step.fits(@notes.size)
   claim (result is none) == (step.to is none)
   claim @ids() == stepped(old @ids(), Step { ..step, to: result?.shown_at })
@@ -83,7 +84,7 @@ pub fn OldBoard.apply(edit self, step: Step) -> Placement? {
     placed.collides() == not @stands_apart(step.id)
   }
 
-  serial = if step.from is some(from) { @remove(from) } else { @new_serial() }
+  serial = if step.from is some(from) { @remove(from) } else { new_serial }
   to = try step.to
   @insert(to, step.id, serial)
 }
@@ -94,11 +95,6 @@ fn OldBoard.remove(edit self, at: Size) -> Int {
   claim @ids() == (old @ids()).without(at)
 
   @notes.remove(at).serial
-}
-
-fn OldBoard.new_serial(edit self) -> Int {
-  @next_serial += 1
-  @next_serial - 1
 }
 
 fn OldBoard.insert(edit self, to: Size, id: Str, serial: Int) -> Placement {

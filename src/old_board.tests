@@ -8,17 +8,18 @@ fn board_at(positions: [Position]) -> OldBoard {
 
 fn OldBoard.shown(self) -> Text { @notes.map(note => note.id).join("") }
 
-fn OldBoard.drop_note(edit self, id: Str, from: Size?, to: Size) -> Placement {
+// Unless it's given a serial, a new note is the youngest.
+fn OldBoard.drop_note(edit self, id: Str, from: Size?, to: Size, serial: Int = 99) -> Placement {
   require Step { id, from, to }.fits(@notes.size)
 
-  @apply(Step { id, from, to }) else panic("the note wasn't removed")
+  @apply(Step { id, from, to }, serial) else panic("the note wasn't removed")
 }
 
 test "a moved note goes halfway between the notes that are left" {
   var board = board_at([1.0, 2.0, 4.0])
   placed = board.drop_note("A", from: 0, to: 1)
   expect placed.note.position == 3.0 and not placed.collides() and board.shown() == "BAC"
-  expect board.apply(Step { id: "B", from: 0, to: none }) is none
+  expect board.apply(Step { id: "B", from: 0, to: none }, 99) is none
   expect board.shown() == "AC"
 }
 
@@ -38,6 +39,12 @@ test "a note that's dropped into an old tie shows after all of it" {
   var board = board_at([5.0, 5.0, 5.0])
   expect board.drop_note("N", from: none, to: 1).collides()
   expect board.shown() == "ABCN"
+}
+
+test "a note that's new to the board ties by the age that it's given" {
+  var board = board_at([5.0, 5.0])
+  expect board.drop_note("N", from: none, to: 1, serial: -1).collides()
+  expect board.shown() == "NAB"
 }
 
 test "a midpoint that overflows collides" {

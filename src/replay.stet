@@ -50,7 +50,8 @@ pub fn Replay.new(take original: OldBoard) -> Replay {
   Replay { board: Board.converted(original), original }
 }
 
-pub fn Replay.apply(edit self, change: Edit) {
+// If the edit adds a note, `serial` is its age for ties.
+pub fn Replay.apply(edit self, change: Edit, serial: Int) {
   // Every edit that names the right notes is made, even after the old version has stopped.
   claim succeeds == old @board.allows(change)
   claim if succeeds { @board.shows(change) }
@@ -87,7 +88,7 @@ pub fn Replay.apply(edit self, change: Edit) {
   step = @board.apply(change)
   if @misplaced is not none { return }
   if step.from is some(from) { @history.take_out(@original, from) }
-  placement = @original.apply(step)
+  placement = @original.apply(step, serial)
   proof same_order_is_same_ids(@board, @original)
   placed = placement else return
   drop = @history.record(change, placed)

@@ -7,7 +7,7 @@ fn replayed(rows: [Row], session: Str) -> Replay {
   require Set.of(rows.map(row => row.id)).size == rows.size
 
   var replay = Replay.new(OldBoard.of(rows))
-  for change in sessions.parse(session) { replay.apply(change) }
+  for change in sessions.parse(session) { replay.apply(change, rows.size + change.line) }
   replay
 }
 
@@ -203,7 +203,13 @@ test "a replay agrees with a simple model" (starts: [Start; 4], gestures: List<G
   var model = Model.new(rows)
   for line, gesture in gestures {
     change = gesture.as_edit(line)
-    if model.apply(change) { replay.apply(change) } else { expect replay.apply(change) fails _ }
+    serial = rows.size + line
+    if model.apply(change) {
+      replay.apply(change, serial)
+    } else {
+      expect replay.apply(change, serial) fails _
+    }
+
     expect replay.board.notes.sorted_by(note => "{note.key}").map(note => note.id) == model.meant
     expect replay.collisions.map(collision => collision.change.line)
       == model.collisions.map(collision => collision.line)
