@@ -1,28 +1,32 @@
 // Reads the old app's positions from CSV, and writes keys as CSV.
 import csv
 import ./board { Board }
+import ./lists { Lists }
 import ./old_board { Row }
 
 pub data BadExport { line: Int, problem: Text }
 
-// Reads the columns id and position, and ignores any others.
-pub fn read_positions(text: Str) -> List<Row> {
+const expected_header = "expected a header with the columns id and position"
+
+// Reads the columns id, position and any `list_column`, and ignores the others.
+pub fn read_positions(text: Str, list_column: Str? = none) -> List<Row> {
   claim if succeeds { result.all_distinct(row => row.id) }
 
-  read_rows(text) catch csv.ParseError(e) {
+  read_rows(text, list_column) catch csv.ParseError(e) {
     fail BadExport { line: e.line, problem: "{e.kind.message()}" }
   }
 }
 
-fn read_rows(text: Str) -> List<Row> {
+fn read_rows(text: Str, list_column: Str?) -> List<Row> {
   claim if succeeds { result.all_distinct(row => row.id) }
 
   // A named reader would refuse other columns that share a name.
   var reader = csv.reader(text, ',')
   _ = reader.next()
   column_count = reader.row.size
-  id_at = find_column(reader, "id")
-  position_at = find_column(reader, "position")
+  list_at = list_column.map(name => find_column(reader, name, "there's no column called {name}"))
+  id_at = find_column(reader, "id", expected_header)
+  position_at = find_column(reader, "position", expected_header)
 
   var rows = List<Row>(), ids = Set<Text>()
   while reader.next() {
@@ -40,25 +44,34 @@ fn read_rows(text: Str) -> List<Row> {
     }
 
     ids.add(id)
-    rows.push(Row { id, position })
+    rows.push(Row { id, position, list: if list_at is some(at) { reader.row[at] } else { "" } })
   }
 
   rows
 }
 
-fn find_column(header: csv.Reader, name: Str) -> Size {
+fn find_column(header: csv.Reader, name: Str, if_missing: Str) -> Size {
   line = header.line
   if header.row.count(cell => cell == name) > 1 {
     fail BadExport { line, problem: "two columns are called {name}" }
   }
 
-  header.row.find_where(cell => cell == name)
-    else fail BadExport { line, problem: "expected a header with the columns id and position" }
+  header.row.find_where(cell => cell == name) else fail BadExport { line, problem: if_missing }
 }
 
 pub fn write_keys(board: Board) -> Text {
   var writer = csv.Writer.for_programs(',', line_ending: :lf)
   writer.write_row(["id", "key"])
   for note in board.notes { writer.write_row([note.id, "{note.key}"]) }
+  writer.take_text()
+}
+
+pub fn write_keys_by_list(lists: Lists) -> Text {
+  var writer = csv.Writer.for_programs(',', line_ending: :lf)
+  writer.write_row(["id", "list", "key"])
+  for name, replay in lists.replays {
+    for note in replay.board.notes { writer.write_row([note.id, name, "{note.key}"]) }
+  }
+
   writer.take_text()
 }

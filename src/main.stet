@@ -5,7 +5,8 @@ import system
 import ./board { Board }
 import ./exports
 import ./keys { Key }
-import ./old_board { OldBoard }
+import ./lists { Lists }
+import ./old_board { OldBoard, Row }
 import ./replay { Replay }
 import ./report
 import ./sessions
@@ -14,8 +15,10 @@ import ./sessions
 data Options { command: Command }
 
 type Command =
-  | between(Neighbors)                  // print a key for a note that's dropped between two others
-  | convert(positions: cli.FileOrDash)  // turn a CSV of id,position into a CSV of id,key
+  // print a key for a note that's dropped between two others
+  | between(Neighbors)
+  // turn a CSV of id,position into a CSV of id,key
+  | convert(positions: cli.FileOrDash, Converting)
   // make a session's edits in both versions, and compare them
   | replay(session: cli.FileOrDash, Replaying)
 
@@ -24,6 +27,12 @@ data Neighbors {
   before: Key?,  // the next note's key, unless the note goes last
 } where keys.in_order(after, before), "--after has to sort earlier than --before"
 
+type ListColumn = Text where it != "id" and it != "position", "can't be id or position"
+
+data Converting {
+  by: ListColumn?,  // keep lists apart by this column, and print id,list,key
+}
+
 data Replaying {
   from: cli.FileOrDash?,  // start from this CSV of id,position, and not from an empty list
   keys: Bool,             // print the final CSV of id,key in place of the report
@@ -31,6 +40,7 @@ data Replaying {
 
 Options is cli.Cli { command as "COMMAND" }
 Neighbors is cli.Cli { after as "--after KEY", before as "--before KEY" }
+Converting is cli.Cli { by as "--by COLUMN" }
 Replaying is cli.Cli { from as "--from POSITIONS" }
 
 data Failure { exit_code: u8, message: Text }
@@ -47,16 +57,25 @@ fn bad_line(file: cli.FileOrDash, line: Int, problem: Str) -> Failure {
   Failure { exit_code: 2, message: "{file.text()}:{line}: {problem}" }
 }
 
-fn read_old_board(file: cli.FileOrDash) -> OldBoard {
+fn read_rows(file: cli.FileOrDash, by: Str?) -> List<Row> {
   text = read_text(file)
-  rows = exports.read_positions(text) catch e { fail bad_line(file, e.line, e.problem) }
-  OldBoard.of(rows)
+  exports.read_positions(text, by) catch e { fail bad_line(file, e.line, e.problem) }
 }
+
+fn read_old_board(file: cli.FileOrDash) -> OldBoard { OldBoard.of(read_rows(file, none)) }
 
 fn print(text: Str) {
   io.write_stdout(text) catch e {
     fail Failure { exit_code: 3, message: "the output is incomplete: {e}" }
   }
+}
+
+fn converted(positions: cli.FileOrDash, by: Str?) -> Text {
+  if by is none {
+    return exports.write_keys(Board.converted(read_old_board(positions)))
+  }
+
+  exports.write_keys_by_list(Lists.of(read_rows(positions, by)))
 }
 
 // Returns 1 if the old version showed a wrong order.
@@ -85,7 +104,7 @@ fn run_replay(session: cli.FileOrDash, options: Replaying) -> u8 {
 fn run(command: Command) -> u8 {
   match command {
     :between(neighbors) => print("{keys.between(neighbors.after, neighbors.before)}\n")
-    :convert(positions) => print(exports.write_keys(Board.converted(read_old_board(positions))))
+    :convert(positions, options) => print(converted(positions, options.by))
     :replay(session, options) => return run_replay(session, options)
   }
 

@@ -81,6 +81,95 @@ test "convert says what's wrong with its input" with scenarios {
   })
 }
 
+test "convert --by prints each list in its own order" with scenarios {
+  with_tool(() => {
+    write_file(
+      "notes.csv",
+      """
+        id,title,notebook,position
+        plan,Plan,work,2048
+        tea,Tea,"home, old",1024
+        idea,Idea,,5
+        call,Call,work,1024
+        milk,Milk,"home, old",1024
+        memo,Memo,Work,1024
+        bill,Bill,work,3072
+        """,
+    )
+    expect run_command("convert notes.csv --by notebook") == CommandResult {
+      stdout: """
+        id,list,key
+        call,work,f
+        plan,work,n
+        bill,work,v
+        tea,"home, old",h
+        milk,"home, old",t
+        idea,,n
+        memo,Work,n
+
+        """,
+    }
+
+    expect run_command("convert - --by notebook", input: "id,notebook,position\n")
+      == CommandResult { stdout: "id,list,key\n" }
+    expect run_command("convert - --by ''", input: ",id,position\nhome,a,1\n")
+      == CommandResult { stdout: "id,list,key\na,home,n\n" }
+  })
+}
+
+table ListName | text: Str {
+  unnamed      | ""
+  home         | "home"
+  capital      | "Home"
+  spaced       | " home"
+}
+
+test "each list converts to just the keys that it would get alone" (
+  rows: List<(ListName, Spelling)>,
+) with scenarios {
+  var input = "position,notebook,id\n", alone = Map<ListName, Text>()
+  for at, (list, position) in rows {
+    line = "{position.text},{list.text},{-at}\n"
+    input.add(line)
+    alone.get_or_insert(list, "position,notebook,id\n").add(line)
+  }
+
+  with_tool(() => {
+    var expected = "id,list,key\n"
+    for list, export in alone {
+      output = run_command("convert -", input: export).stdout
+      for line in output.lines()[1..] { expected.add(line.replace(",", ",{list.text},") + "\n") }
+    }
+
+    expect run_command("convert - --by notebook", input: input)
+      == CommandResult { stdout: expected }
+  })
+}
+
+test "convert --by names a column that it can't use" with scenarios {
+  with_tool(() => {
+    write_file("notes.csv", "id,notebook,position,tag,tag\nmilk,home,1,a,b\nmilk,work,1,a,b\n")
+    expect is_refused(
+      run_command("convert notes.csv --by folder"),
+      ":1: there's no column called folder",
+    )
+    expect is_refused(run_command("convert - --by folder"), ":1: there's no column called folder")
+    expect is_refused(run_command("convert notes.csv --by Notebook"), "no column called Notebook")
+    expect is_refused(run_command("convert notes.csv --by tag"), ":1: two columns are called tag")
+    column = each("id", "position")
+    expect is_refused(run_command("convert notes.csv --by {column}"), "can't be id or position")
+  })
+}
+
+test "an id can't be in two lists" with scenarios {
+  with_tool(() => {
+    expect is_refused(
+      run_command("convert - --by notebook", input: "id,notebook,position\na,home,1\na,work,1\n"),
+      "-:3: there's already a note a\n",
+    )
+  })
+}
+
 test "replay reports the storage of a session with no collision" with scenarios {
   with_tool(() => {
     write_file("session", "add a last\nadd b last\nmove b first\n")

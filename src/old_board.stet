@@ -2,8 +2,8 @@
 import ./old_app { OldApp, Position }
 import ./steps { Step, stepped }
 
-// A note as the old app exports it.
-pub data Row { id: Text, position: Position }
+// A note as the old app exports it. `list` is empty if the lists aren't kept apart.
+pub data Row { id: Text, position: Position, list: Text = "" }
 
 // A note that was made later has a higher `serial`.
 pub data OldNote { id: Text, position: Position, serial: Int }
@@ -27,9 +27,16 @@ pub fn OldBoard.of(rows: [Row]) -> OldBoard {
   claim is_permutation(result.notes, numbered(rows))
   claim if rows.all_distinct(row => row.id) { result.has_distinct_ids() }
 
-  var notes = numbered(rows)
-  notes.sort_with((a, b) => shows_before(a, b))
-  OldBoard { notes }
+  OldBoard.sorted(numbered(rows))
+}
+
+pub fn OldBoard.sorted(take notes: List<OldNote>) -> OldBoard {
+  claim is_permutation(result.notes, notes)
+  claim if notes.all_distinct(note => note.id) { result.has_distinct_ids() }
+
+  var shown = notes
+  shown.sort_with((a, b) => shows_before(a, b))
+  OldBoard { notes: shown }
 }
 
 pub fn numbered(rows: [Row]) -> List<OldNote> {
