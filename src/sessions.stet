@@ -4,24 +4,34 @@ import shlex
 pub type Spot = first | last | after(Text) | before(Text)
 pub type Action = add(Spot) | move(Spot) | remove
 
-// `line` counts from 1.
-pub data Edit { line: Int, id: Text, action: Action }
+// `line` counts from 1. `list` is the name in `first in LIST` or `last in LIST`.
+pub data Edit { line: Int, id: Text, action: Action, list: Text? = none }
 
 pub data BadEdit { line: Int, problem: Text }
 
-const forms = "expected add NOTE SPOT, move NOTE SPOT or remove NOTE, "
-  + "where SPOT is first, last, after NOTE or before NOTE"
+fn forms(has_lists: Bool) -> Text {
+  ends = if has_lists { "first, last, first in LIST, last in LIST" } else { "first, last" }
+  "expected add NOTE SPOT, move NOTE SPOT or remove NOTE, "
+    + "where SPOT is {ends}, after NOTE or before NOTE"
+}
 
-pub fn parse(text: Str) -> List<Edit> {
+// An edit may name a list only if `has_lists`.
+pub fn parse(text: Str, has_lists: Bool = false) -> List<Edit> {
   var edits = List<Edit>()
   for index, written in text.trim_prefix("\u{feff}").lines() {
     line = index + 1
-    words = shlex.split(written, skip_comments: true)
+    var words = shlex.split(written, skip_comments: true)
       else fail BadEdit { line, problem: "a quote is left open, or a backslash ends the line" }
     if words.is_empty() { continue }
+    var list: Text? = none
+    if has_lists and words is [_, _, "first" | "last", "in", _] {
+      list = words.pop()
+      words.truncate(3)
+    }
+
     if words.any(word => word.is_empty()) { fail BadEdit { line, problem: "an id is empty" } }
-    action = parse_action(words) else fail BadEdit { line, problem: forms }
-    edits.push(Edit { line, id: words[1], action })
+    action = parse_action(words) else fail BadEdit { line, problem: forms(has_lists) }
+    edits.push(Edit { line, id: words[1], action, list })
   }
 
   edits
@@ -60,9 +70,10 @@ pub Spot is Shown {
 pub Edit is Shown {
   fn text(self) -> Text {
     note = shlex.quote(@id)
+    in_list = if @list is some(name) { " in {shlex.quote(name)}" } else { "" }
     match @action {
-      :add(spot) => "add {note} {spot}"
-      :move(spot) => "move {note} {spot}"
+      :add(spot) => "add {note} {spot}{in_list}"
+      :move(spot) => "move {note} {spot}{in_list}"
       :remove => "remove {note}"
     }
   }
