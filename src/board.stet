@@ -58,7 +58,7 @@ pub proof fn conversion_keeps_order(rows: [Row], earlier: Int, later: Int) {
   }
 }
 
-pub type Refusal = missing(Text) | duplicate(Text) | beside_itself(Text)
+pub type Refusal = missing(Text) | duplicate(Text) | beside_itself(Text) | no_list(Text)
 
 pub Refusal is Shown {
   fn text(self) -> Text {
@@ -66,6 +66,7 @@ pub Refusal is Shown {
       :missing(id) => "there's no note {id}"
       :duplicate(id) => "there's already a note {id}"
       :beside_itself(id) => "{id} can't go beside itself"
+      :no_list(id) => "{id} is new, so it needs first in LIST or last in LIST"
     }
   }
 }

@@ -1,6 +1,7 @@
 // Makes sessions that collide many times before the old app shows a wrong order, which would end
 // the search for collisions. Edits that are simply generated seldom get that far.
 import random
+import ./lists_model { ListsModel }
 import ./model { Model }
 import ./old_board { Row }
 import ./sessions { Action, Edit, Spot }
@@ -41,6 +42,39 @@ pub fn session(seed: Int, verbs: [Verb], spacing: Spacing = :similar) -> Session
   }
 
   Session { rows, edits, model }
+}
+
+pub data ListsSession { rows: List<Row>, edits: List<Edit>, model: ListsModel }
+
+// Three crowded lists whose rows are interleaved, and one that an edit may start. Only the second
+// half of the tries may stop a list.
+pub fn lists_session(seed: Int) -> ListsSession {
+  var rng = random.new(u64(seed)), rows = List<Row>()
+  names: List<Text> = ["home", "", "old stuff", "new"]
+  for at, list in names[..3] {
+    rows += crowded_rows(edit rng).map(row => Row { ..row, id: "{row.id}{at}", list })
+  }
+
+  rng.shuffle(edit rows)
+  var model = ListsModel.new(rows), edits = List<Edit>()
+  for attempt in 0..2 * tries {
+    var change = random_edit(edit rng, mixed, model.oldest_first, edits), changed = model
+    if change.action is :add(:first | :last) | :move(:first | :last) {
+      change.list = names.get(rng.below(names.size + 1))
+    }
+
+    if not changed.apply(change) { continue }
+    stops_a_list = changed.lists.any((_, list) => list.wrong_line == change.line)
+    if stops_a_list and attempt < tries { continue }
+    if changed.lists.any((_, list) => leaves_the_crowd(list, change.id)) and rng.chance(0.8) {
+      continue
+    }
+
+    model = changed
+    edits.push(change)
+  }
+
+  ListsSession { rows, edits, model }
 }
 
 // Three notes in any order, with at most 32 floats in a gap.
@@ -94,4 +128,12 @@ test "the sessions are rich in collisions with long chains of causes" {
   made = List.filled_by(100, seed => session(seed, mixed))
   expect made.sum(each => each.model.collisions.count(found => found.causes.size >= 3)) >= 100
   expect made.any(each => each.model.wrong_line is not none)
+}
+
+test "the sessions with lists are rich in collisions, and stop some lists but not others" {
+  made = List.filled_by(50, seed => lists_session(seed).model.lists.values())
+  collisions = made.flat_map(lists => lists.flat_map(list => list.collisions))
+  expect collisions.count(found => found.causes.size >= 2) >= 50
+  expect made.count(lists => lists.count(list => list.wrong_line is not none) >= 2) >= 5
+  expect made.count(lists => lists.count(list => list.wrong_line is not none) == 1) >= 5
 }

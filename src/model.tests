@@ -35,8 +35,9 @@ fn Model.note_at(self, at: Int) -> ModelNote? {
   @oldest_first.first_where(note => note.id == id)
 }
 
-// Returns false if the edit names the wrong notes.
-pub fn Model.apply(edit self, change: Edit) -> Bool {
+// Returns false if the edit names the wrong notes. An added note is the youngest, unless `ages` has
+// the ids of all lists, oldest first.
+pub fn Model.apply(edit self, change: Edit, ages: [Text] = []) -> Bool {
   if @meant.has(change.id) == (change.action is :add(_)) { return false }
   others = @meant.filter(id => id != change.id)
   (:add(spot) | :move(spot)) = change.action else {
@@ -56,7 +57,7 @@ pub fn Model.apply(edit self, change: Edit) -> Bool {
   @join_gaps_around(change.id)
   @meant = others
   @meant.insert(at, change.id)
-  if @wrong_line is none { @give_position(at, change) }
+  if @wrong_line is none { @give_position(at, change, ages) }
   true
 }
 
@@ -85,7 +86,7 @@ fn rank(splits: [Split]) -> (F64, Int) {
   (splits.first()?.gap else 0.0, splits.last()?.change.line else 0)
 }
 
-fn Model.give_position(edit self, at: Int, change: Edit) {
+fn Model.give_position(edit self, at: Int, change: Edit, ages: [Text]) {
   previous = @note_at(at - 1)
   next = @note_at(at + 1)
   (position, has_room) = match (previous?.position, next?.position) {
@@ -104,6 +105,10 @@ fn Model.give_position(edit self, at: Int, change: Edit) {
   }
 
   if change.action is :add(_) { @oldest_first.push(placed) }
+  if not ages.is_empty() {
+    @oldest_first.sort_by(note => ages.find(note.id) else panic("every note has an age"))
+  }
+
   for edit note in @oldest_first {
     if note.id == change.id { note = copy placed }
   }
