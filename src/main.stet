@@ -9,7 +9,7 @@ import ./lists { Lists }
 import ./old_board { OldBoard, Row }
 import ./replay { Replay }
 import ./report
-import ./sessions
+import ./sessions { Edit }
 
 // Orders notes by text keys, in place of floating-point positions.
 data Options { command: Command }
@@ -35,13 +35,14 @@ data Converting {
 
 data Replaying {
   from: cli.FileOrDash?,  // start from this CSV of id,position, and not from an empty list
+  by: ListColumn?,        // keep lists apart by this column, and let an edit say `in LIST`
   keys: Bool,             // print the final CSV of id,key in place of the report
 }
 
 Options is cli.Cli { command as "COMMAND" }
 Neighbors is cli.Cli { after as "--after KEY", before as "--before KEY" }
 Converting is cli.Cli { by as "--by COLUMN" }
-Replaying is cli.Cli { from as "--from POSITIONS" }
+Replaying is cli.Cli { from as "--from POSITIONS", by as "--by COLUMN" }
 
 data Failure { exit_code: u8, message: Text }
 
@@ -64,6 +65,11 @@ fn read_rows(file: cli.FileOrDash, by: Str?) -> List<Row> {
 
 fn read_old_board(file: cli.FileOrDash) -> OldBoard { OldBoard.of(read_rows(file, none)) }
 
+fn read_edits(file: cli.FileOrDash, has_lists: Bool) -> List<Edit> {
+  text = read_text(file)
+  sessions.parse(text, has_lists) catch e { fail bad_line(file, e.line, e.problem) }
+}
+
 fn print(text: Str) {
   io.write_stdout(text) catch e {
     fail Failure { exit_code: 3, message: "the output is incomplete: {e}" }
@@ -84,9 +90,16 @@ fn run_replay(session: cli.FileOrDash, options: Replaying) -> u8 {
     fail Failure { exit_code: 2, message: "only one of the files can be standard input" }
   }
 
+  if options.by is none {
+    replay_one_list(session, options)
+  } else {
+    replay_by_list(session, options)
+  }
+}
+
+fn replay_one_list(session: cli.FileOrDash, options: Replaying) -> u8 {
   original = if options.from is some(from) { read_old_board(from) } else { OldBoard.of([]) }
-  text = read_text(session)
-  edits = sessions.parse(text) catch e { fail bad_line(session, e.line, e.problem) }
+  edits = read_edits(session, has_lists: false)
   row_count = original.notes.size
   var replay = Replay.new(original)
   for at, change in edits {
@@ -99,6 +112,23 @@ fn run_replay(session: cli.FileOrDash, options: Replaying) -> u8 {
     if options.keys { exports.write_keys(replay.board) } else { report.write(replay, edits.size) }
   )
   if replay.misplaced is none { 0 } else { 1 }
+}
+
+fn replay_by_list(session: cli.FileOrDash, options: Replaying) -> u8 {
+  var lists = Lists.of(if options.from is some(from) { read_rows(from, options.by) } else { [] })
+  edits = read_edits(session, has_lists: true)
+  for change in edits {
+    lists.apply(change) catch refusal { fail bad_line(session, change.line, "{refusal}") }
+  }
+
+  print(
+    if options.keys {
+      exports.write_keys_by_list(lists)
+    } else {
+      report.write_by_list(lists, edits.size)
+    }
+  )
+  if lists.first_wrong() is none { 0 } else { 1 }
 }
 
 fn run(command: Command) -> u8 {

@@ -2,23 +2,49 @@
 import printf
 import shlex
 import ./history { History }
+import ./lists { Lists }
 import ./old_board { OldNote }
 import ./replay { Collision, Misplaced, Replay }
 
 const position_bytes = 8
 
 pub fn write(replay: Replay, edit_count: Size) -> Text {
-  notes = counted(replay.board.notes.size, "note")
-  var lines: List<Text> = ["Replayed {counted(edit_count, "edit")}, leaving {notes}.", ""]
-  var listed = Set<Size>()
+  sizes = key_sizes(replay)
+  heading: List<Text> = ["{summary(edit_count, sizes.size)}.", ""]
+  printable(heading + finding_lines(replay) + storage_lines(sizes))
+}
+
+pub fn write_by_list(lists: Lists, edit_count: Size) -> Text {
+  var sizes = List<Int>(), findings = List<Text>()
+  for name, replay in lists.replays {
+    sizes += key_sizes(replay)
+    if replay.collisions.is_empty() { continue }
+    findings.push("List {shlex.quote(name)}:")
+    findings += finding_lines(replay)
+  }
+
+  list_count = counted(lists.replays.size, "list")
+  heading: List<Text> = ["{summary(edit_count, sizes.size)} in {list_count}.", ""]
+  printable(heading + findings + [wrong_lists_line(lists), ""] + storage_lines(sizes))
+}
+
+fn summary(edit_count: Size, note_count: Size) -> Text {
+  "Replayed {counted(edit_count, "edit")}, leaving {counted(note_count, "note")}"
+}
+
+// Ids and names come from files, and this goes to a terminal.
+fn printable(lines: [Text]) -> Text {
+  lines.map(line => "{printf.replace_control_chars(line)}\n").join("")
+}
+
+// A list's collisions and its verdict, with a blank line after each.
+fn finding_lines(replay: Replay) -> List<Text> {
+  var lines = List<Text>(), listed = Set<Size>()
   for collision in replay.collisions {
     lines += collision_lines(collision) + cause_lines(collision, replay.history, edit listed) + [""]
   }
 
-  lines += order_lines(replay) + [""] + storage_lines(replay)
-
-  // Ids come from files, and this goes to a terminal.
-  lines.map(line => "{printf.replace_control_chars(line)}\n").join("")
+  lines + order_lines(replay) + [""]
 }
 
 fn collision_lines(collision: Collision) -> List<Text> {
@@ -83,8 +109,20 @@ fn misplaced_lines(wrong: Misplaced) -> List<Text> {
   ]
 }
 
-fn storage_lines(replay: Replay) -> List<Text> {
-  sizes = replay.board.notes.map(note => note.key.letters.size)
+fn wrong_lists_line(lists: Lists) -> Text {
+  count = lists.replays.count((_, replay) => replay.misplaced is not none)
+  first = if lists.first_wrong() is some((name, line)) {
+    ", first {shlex.quote(name)} at line {line}"
+  } else {
+    ""
+  }
+
+  "Lists with a wrong order: {count.with_commas()} of {lists.replays.size.with_commas()}{first}."
+}
+
+fn key_sizes(replay: Replay) -> List<Int> { replay.board.notes.map(note => note.key.letters.size) }
+
+fn storage_lines(sizes: [Int]) -> List<Text> {
   longest = sizes.max() else return ["Storage: no notes are left, so the keys take 0 bytes."]
   total = sizes.sum()
   average = F64(total) / F64(sizes.size)
