@@ -77,7 +77,7 @@ pub spec fn Board.has_distinct_ids(self) -> Bool { @notes.all_distinct(note => n
 
 pub spec fn Board.others(self, id: Str) -> [Note] { @notes.filter(note => note.id != id) }
 
-spec fn Board.has(self, id: Str) -> Bool {
+pub spec fn Board.has(self, id: Str) -> Bool {
   any note in @notes { note.id == id }
 }
 
@@ -120,6 +120,7 @@ pub fn Board.apply(edit self, change: Edit) -> Step {
 
   // The other notes keep their keys and their order.
   claim @others(change.id) == old @others(change.id)
+  claim every id: Text { id == change.id or @has(id) == old @has(id) }
 
   // No note is ever on the board twice.
   claim if old @has_distinct_ids() { @has_distinct_ids() }

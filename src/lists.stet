@@ -1,7 +1,7 @@
 // Notes in several lists, each with its own keys, old positions and replay.
-import ./board { Refusal }
+import ./board { Refusal, shows_same_order }
 import ./old_board { OldBoard, Row }
-import ./replay { Replay }
+import ./replay { Misplaced, Replay }
 import ./sessions { Edit }
 
 // The serial is kept here since a stopped list's old board doesn't take in new notes, and they may
@@ -13,41 +13,204 @@ pub type Lists {
   homes: Map<Text, Home>,                   // by id, so that no edit searches the other lists
   next_serial: Int,
 }
+  // A note's home is the one list that holds it, so no note is in two.
+  claim every name, replay in @replays {
+    every note in replay.board.notes { @homes.get(note.id)?.list == name }
+  }
+
+  claim every id, home in @homes {
+    @replays.has(home.list) and @replays[home.list].board.has(id)
+  }
+
+// The claims below look in the lists themselves, and not in `homes`.
+pub spec fn Lists.holds(self, list: Str, id: Str) -> Bool {
+  @replays.has(list) and @replays[list].board.has(id)
+}
+
+pub spec fn Lists.has(self, id: Str) -> Bool {
+  any list, _ in @replays { @holds(list, id) }
+}
+
+pub spec fn Lists.allows(self, change: Edit) -> Bool {
+  match change.action {
+    :add(:first | :last) => not @has(change.id) and change.list is not none
+    :add(:after(anchor) | :before(anchor)) => not @has(change.id) and @has(anchor)
+    :move(:after(anchor) | :before(anchor)) =>
+      @has(change.id) and anchor != change.id and @has(anchor)
+    :move(:first | :last) | :remove => @has(change.id)
+  }
+}
+
+// Whether an edit asks for its note to be in this list.
+pub spec fn Lists.is_target(self, list: Str, change: Edit) -> Bool {
+  (:add(spot) | :move(spot)) = change.action else return false
+  match spot {
+    :first | :last => if change.list is some(named) {
+      list == named
+    } else {
+      @holds(list, change.id)
+    }
+    :after(anchor) | :before(anchor) => @holds(list, anchor)
+  }
+}
+
+// A list keeps its first wrong order. A new one is this edit's, and the orders really differ.
+pub spec fn keeps_first_wrong(replay: Replay, earlier: Misplaced?, change: Edit) -> Bool {
+  if earlier is not none { return replay.misplaced == earlier }
+  wrong = replay.misplaced else return true
+  wrong.change.line == change.line
+    and wrong.change.id == change.id
+    and not shows_same_order(replay.board, replay.original)
+    and replay.board.notes.get(wrong.meant_at)?.id == change.id
+}
+
+pub proof fn no_note_is_in_two_lists(lists: Lists, id: Str, a: Str, b: Str) {
+  claim if lists.holds(a, id) and lists.holds(b, id) { a == b }
+}
 
 // The rows are in the order that their notes were made.
 pub fn Lists.of(rows: [Row]) -> Lists {
   proved require rows.all_distinct(row => row.id)
+  claim every row in rows { result.holds(row.list, row.id) }
 
-  var replays = Map<Text, Replay>(), homes = Map<Text, Home>()
-  for name, notes in old_board.numbered(rows).group_by(note => rows[note.serial].list) {
+  var homes = Map<Text, Home>()
+  for serial, row in rows {
+    invariant every at in 0..serial {
+      homes.get(rows[at].id) == Home { list: rows[at].list, serial: at }
+    }
+
+    invariant every id, home in homes {
+      0 <= home.serial < serial
+        and rows[home.serial].id == id
+        and rows[home.serial].list == home.list
+    }
+
+    homes[row.id] = Home { list: row.list, serial }
+  }
+
+  Lists { replays: replays_of(rows), homes, next_serial: rows.size }
+}
+
+fn replays_of(rows: [Row]) -> Map<Text, Replay> {
+  proved require rows.all_distinct(row => row.id)
+  claim every row in rows { result.has(row.list) and result[row.list].board.has(row.id) }
+  claim every name, replay in result {
+    every note in replay.board.notes {
+      any row in rows { row.id == note.id and row.list == name }
+    }
+  }
+
+  var replays = Map<Text, Replay>()
+  numbered = old_board.numbered(rows)
+  groups = numbered.group_by(note => rows[note.serial].list)
+  for name, notes in groups {
+    invariant every done, _ in groups { _rest.has(done) or replays.has(done) }
+    invariant every done, replay in replays {
+      groups.has(done)
+        and is_permutation(replay.original.notes, groups[done])
+        and shows_same_order(replay.board, replay.original)
+    }
+
     replays[name] = Replay.new(OldBoard.sorted(notes))
   }
 
-  for serial, row in rows { homes[row.id] = Home { list: row.list, serial } }
-
-  Lists { replays, homes, next_serial: rows.size }
+  replays
 }
 
 pub fn Lists.apply(edit self, change: Edit) {
+  // Every edit that names the right notes is made, whichever lists have stopped.
+  claim succeeds == old @allows(change)
+  claim if fails { identical(self, old self) }
+
+  // The note is in the list where it was dropped and no other, and shows at that spot.
+  claim if succeeds {
+    every list: Text {
+      @holds(list, change.id) == (old self).is_target(list, change)
+    }
+  }
+
+  claim if succeeds {
+    every _, replay in @replays {
+      if replay.board.has(change.id) { replay.board.shows(change) }
+    }
+  }
+
+  // No list is lost, and the other notes keep their lists, their keys and their order.
+  claim every list, before in old @replays {
+    @replays.has(list) and @replays[list].board.others(change.id) == before.board.others(change.id)
+  }
+
+  // A new list has just this note.
+  claim every list, replay in @replays {
+    (old @replays).has(list)
+      or (replay.board.has(change.id) and replay.board.others(change.id).is_empty())
+  }
+
+  // Nothing changes in a list that neither held the note nor receives it.
+  claim every list, before in old @replays {
+    before.board.has(change.id) or @holds(list, change.id) or identical(@replays[list], before)
+  }
+
+  claim every list, replay in @replays {
+    keeps_first_wrong(replay, (old @replays).get(list)?.misplaced, change)
+  }
+
   to = @destination(change)
   home = @homes.get(change.id)
   serial = home?.serial else @next_serial
   is_leaving = home is some(from) and from.list != to
-  if home is some(from) and is_leaving { @replays[from.list].apply(change.departure(), serial) }
+  if home is some(from) and is_leaving { @apply_in(from.list, change.departure(), serial) }
   if to is some(list) {
-    edit replay = @replays.get_or_insert_by(list, () => Replay.new(OldBoard.of([])))
-    replay.apply(if is_leaving { change.arrival() } else { change }, serial)
-    @homes[change.id] = Home { list, serial }
-  } else {
-    @homes.swap_remove(change.id)
+    @apply_in(list, if is_leaving { change.arrival() } else { change }, serial)
   }
 
   @next_serial += 1
 }
 
+// Makes an edit within one list, which it starts if it's new.
+fn Lists.apply_in(edit self, list: Str, change: Edit, serial: Int) {
+  proved require if @homes.get(change.id) is some(home) { home.list == list }
+  proved require if @replays.get(list) is some(replay) {
+    replay.board.allows(change)
+  } else {
+    change.action is :add(:first | :last)
+  }
+
+  claim succeeds
+  claim @replays.has(list) and @replays[list].board.shows(change)
+  claim every other: Text {
+    other == list or identical(@replays.get(other), (old @replays).get(other))
+  }
+
+  claim every id: Text { id == change.id or @homes.get(id) == (old @homes).get(id) }
+  claim @homes.get(change.id)
+    == if change.action is :remove { none } else { some(Home { list, serial }) }
+  claim if (old @replays).get(list) is some(before) {
+    @replays[list].board.others(change.id) == before.board.others(change.id)
+  } else {
+    @replays[list].board.others(change.id).is_empty()
+  }
+
+  claim keeps_first_wrong(@replays[list], (old @replays).get(list)?.misplaced, change)
+
+  edit replay = @replays.get_or_insert_by(list, () => Replay.new(OldBoard.of([])))
+  replay.apply(change, serial)
+  if change.action is :remove {
+    @homes.swap_remove(change.id)
+  } else {
+    @homes[change.id] = Home { list, serial }
+  }
+}
+
 // The list that an edit puts its note in, or none if it removes it. This makes every refusal, so
 // that a note never leaves one list and is then turned away from the next.
 fn Lists.destination(self, change: Edit) -> Text? {
+  claim succeeds == @allows(change)
+  claim if succeeds { (result is none) == (change.action is :remove) }
+  claim if succeeds {
+    every list: Text { (result == list) == @is_target(list, change) }
+  }
+
   id = change.id
   home = @homes.get(id)
   if change.action is :add(_) {

@@ -59,6 +59,7 @@ pub fn Replay.apply(edit self, change: Edit, serial: Int) {
 
   // The other notes keep their keys and their order.
   claim @board.others(change.id) == old @board.others(change.id)
+  claim every id: Text { id == change.id or @board.has(id) == old @board.has(id) }
 
   // Until the old version stops, a drop is a collision unless its note shows in the right place,
   // strictly between its neighbors' positions. Nothing else is one, and none is forgotten.
