@@ -25,6 +25,7 @@ pub proof fn same_order_is_same_ids(board: Board, original: OldBoard) {
 pub fn Board.converted(original: OldBoard) -> Board {
   claim shows_same_order(result, original)
   claim if original.has_distinct_ids() { result.has_distinct_ids() }
+  claim every at, note in result.notes { note.key == keys.spread(original.notes.size)[at] }
 
   spread = keys.spread(original.notes.size)
   Board {

@@ -1,5 +1,5 @@
 // Notes in several lists, each with its own keys, old positions and replay.
-import ./board { Refusal, shows_same_order }
+import ./board { Board, Refusal, shows_same_order }
 import ./old_board { OldBoard, Row }
 import ./replay { Misplaced, Replay }
 import ./sessions { Edit }
@@ -72,6 +72,7 @@ pub proof fn no_note_is_in_two_lists(lists: Lists, id: Str, a: Str, b: Str) {
 pub fn Lists.of(rows: [Row]) -> Lists {
   proved require rows.all_distinct(row => row.id)
   claim every row in rows { result.holds(row.list, row.id) }
+  claim every name, replay in result.replays { starts_from(replay, rows, name) }
 
   var homes = Map<Text, Home>()
   for serial, row in rows {
@@ -91,6 +92,18 @@ pub fn Lists.of(rows: [Row]) -> Lists {
   Lists { replays: replays_of(rows), homes, next_serial: rows.size }
 }
 
+// Whether a replay has just this list's rows, with their ages among all rows, and converted keys.
+pub spec fn starts_from(replay: Replay, rows: [Row], list: Str) -> Bool {
+  opaque
+
+  is_permutation(
+    replay.original.notes,
+    old_board.numbered(rows).filter(note => rows.get(note.serial)?.list == list),
+  )
+    and Board.converted(replay.original) returns _
+    and replay.board.notes == Board.converted(replay.original).notes
+}
+
 fn replays_of(rows: [Row]) -> Map<Text, Replay> {
   proved require rows.all_distinct(row => row.id)
   claim every row in rows { result.has(row.list) and result[row.list].board.has(row.id) }
@@ -99,6 +112,8 @@ fn replays_of(rows: [Row]) -> Map<Text, Replay> {
       any row in rows { row.id == note.id and row.list == name }
     }
   }
+
+  claim every name, replay in result { starts_from(replay, rows, name) }
 
   var replays = Map<Text, Replay>()
   numbered = old_board.numbered(rows)
@@ -110,6 +125,8 @@ fn replays_of(rows: [Row]) -> Map<Text, Replay> {
         and is_permutation(replay.original.notes, groups[done])
         and shows_same_order(replay.board, replay.original)
     }
+
+    invariant every done, replay in replays { starts_from(replay, rows, done) }
 
     replays[name] = Replay.new(OldBoard.sorted(notes))
   }

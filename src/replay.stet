@@ -46,6 +46,7 @@ pub fn Replay.new(take original: OldBoard) -> Replay {
 
   // Both versions start with all of the notes, in the order that the user saw.
   claim identical(result.original, original) and shows_same_order(result.board, original)
+  claim result.board.notes == Board.converted(original).notes
 
   Replay { board: Board.converted(original), original }
 }
