@@ -49,11 +49,8 @@ pub proof fn conversion_keeps_order(rows: [Row], earlier: Int, later: Int) {
 
   original = OldBoard.of(rows)
   numbered = old_board.numbered(rows)
-  notes = Board.converted(original).notes
   if original.notes.find_where(note => identical(note, numbered[earlier])) is some(i)
       and original.notes.find_where(note => identical(note, numbered[later])) is some(j) {
-    prove notes[i].id == rows[earlier].id and notes[j].id == rows[later].id
-
     // The sort leaves the two rows in the order of their positions, and keys rise with the index.
     prove i != j and (i < j) == (rows[earlier].position <= rows[later].position)
   }

@@ -15,10 +15,7 @@ pub proof fn list_converts_as_if_alone(rows: [Row], name: Str) {
     notes = numbered.filter(note => rows.get(note.serial)?.list == name)
     prove lists.starts_from(replay, rows, name)
     group_is_its_rows(rows, numbered, name, rows.size)
-    prove identical(numbered[..rows.size], numbered) and identical(rows[..rows.size], rows)
-    prove are_notes_of(notes, own_rows)
     gaps_in_serials_keep_the_order(own_rows, notes, replay.original)
-    prove replay.board.notes == Board.converted(replay.original).notes
     same_order_gets_same_keys(OldBoard.of(own_rows), replay.original)
   }
 }
@@ -57,7 +54,9 @@ proof fn gaps_in_serials_keep_the_order(rows: [Row], notes: [OldNote], original:
 
   numbered = old_board.numbered(rows)
   alone = OldBoard.of(rows).notes
-  permutation_map(alone, numbered, note => notes[note.serial])
+
+  // Giving each note its serial among all rows leaves them sorted, and there's only one sorted
+  // order.
   prove identical(numbered.map(note => notes[note.serial]), notes)
   renumbered = alone.map(note => notes[note.serial])
   permutation_sorted(original.notes, renumbered, (a, b) => old_board.shows_before(a, b))
