@@ -65,6 +65,45 @@ and otherwise 0.
 Converting a million notes takes about a second. An edit takes time in proportion to the list:
 100,000 random moves take about 6 seconds among 10,000 notes, and 80 among 100,000.
 
+## Keep lists apart
+If the export has several lists in one table, give `convert` or `replay` the column that names each
+note's list. The empty name is a list too, and ids have to be unique across all lists. A list exists
+from its first row or mention, even once it's emptied, and lists are printed in that order.
+
+    $ tmp/main convert examples/notebooks.csv --by notebook
+    id,list,key
+    milk,home,h
+    tea,home,t
+    plan,work,h
+    call,work,t
+
+With `--by`, SPOT may also be `first in LIST` or `last in LIST`, which starts the list if it's new.
+`in ""` is the list with the empty name. `after NOTE` and `before NOTE` put the note in that note's
+list. A bare `first` or `last` keeps a moved note in its list, and is a bad line for `add`. Without
+`--from`, there are no lists at first. `--keys` prints `id,list,key`.
+
+    $ tmp/main replay examples/notebooks.txt --from examples/notebooks.csv --by notebook
+    Replayed 2 edits, leaving 4 notes in 3 lists.
+
+    List work:
+    Collision at line 2: move milk after plan
+      Its old position is 1024, which isn't between plan (1024) and call (1024).
+      No earlier edit narrowed the gap.
+
+    First wrongly ordered note: milk, at line 2
+      It belongs in place 2, but the old app shows it in place 1.
+
+    Lists with a wrong order: 1 of 3, first work at line 2.
+
+    Storage: the new keys take 4 bytes, where old positions take 32 bytes.
+      A key averages 1.0 bytes, and the longest has 1.
+
+Only lists that had a collision are shown, and places are counted within each. The old version stops
+list by list. Notes still enter and leave a stopped list, and one that leaves is judged in its new
+list like any other. The exit code is 1 if any list showed a wrong order.
+
+100,000 edits on a million notes in 50,000 lists take about a second, and 450 MB.
+
 ## What's proved
 - For any two keys in order, and at either end, making a key succeeds and gives a valid key that
   sorts strictly between its neighbors.
@@ -76,7 +115,16 @@ Converting a million notes takes about a second. An edit takes time in proportio
 - An edit is refused just when it names a missing note, adds one twice or puts one beside itself,
   and then nothing changes.
 
-These hold whatever position Rust returns:
+With `--by`:
+- Every row's note starts in the list that it names, and no note is ever in two lists.
+- Each list converts to just the keys that it would get alone.
+- After an edit, its note is in the list and at the spot where it was dropped, or in no list if it
+  was removed. No list is lost, and every other note keeps its list, key and order.
+- An edit changes nothing in a list that neither held its note nor receives it.
+- An edit is refused just for the reasons above, or if it adds a note without saying to which list,
+  and then nothing changes in any list.
+
+These hold in each list, whatever position Rust returns:
 - Both versions have the same order until a collision is recorded, and until a wrongly ordered note
   is. That first note is never replaced by a later one.
 - Until the old version stops, a drop is recorded as a collision unless its note shows in the right
@@ -84,8 +132,10 @@ These hold whatever position Rust returns:
 - When a wrongly ordered note is recorded, the two orders really differ. The keys have that note in
   the place that it's said to belong in, and the old version has it in the other place that's given.
 
-The proofs stop at what `Replay.apply` records and `Board.converted` returns, so they say nothing of
-what's printed. Apart from making a key, they cover only calls that don't panic.
+The proofs stop at what `Replay.apply` and `Lists.apply` record, and what `Board.converted` and
+`Lists.of` return, so they say nothing of what's printed. The rule about which drops are collisions
+is proved of one list's replay, and not again of `Lists.apply`. Apart from making a key, the proofs
+cover only calls that don't panic.
 
 ## What's only tested
 - The Rust function. That it never returns NaN is checked on every call.
@@ -95,6 +145,9 @@ what's printed. Apart from making a key, they cover only calls that don't panic.
   with the model's, both as recorded and as read back from the report. Where notes are only added,
   they're also compared with the edits after which the gap was smaller. With moves and removals,
   they're checked to account for all the room that was lost, except for a drop into a tie.
+- With `--by`, the order of the lists, a note's age and old position when it changes lists, each
+  list's collisions and their causes, and which list went wrong first. They're compared with a model
+  of several lists. That other lists don't slow an edit is tested on a million notes.
 - The sizes of keys, and the storage figures, which are compared with the keys that `--keys` prints.
 - That the command hands every edit of a session to the replay, in order.
 - Reading CSV and sessions, the command line, exit codes, and all that's printed.

@@ -1,0 +1,2 @@
+move tea first in "some day"
+move milk after plan
