@@ -11,12 +11,12 @@ None.
 5. In each list, both versions show the same order until the old one produces a collision there.
 6. The note that's reported as wrongly ordered is its list's first one, and the old app really shows
    it in the wrong place.
-7. Lists are independent. Each converts to just the keys that it would get alone, and an edit changes
-   nothing in a list that neither held its note nor receives it.
+7. Lists are independent. Each converts to just the keys that it would get alone, and an edit
+   changes nothing in a list that neither held its note nor receives it.
 
 ## Other rules
-- The older note shows first in a tie. Age is counted across all lists, by the export's rows and then
-  by the session's lines.
+- The older note shows first in a tie. Age is counted across all lists, by the export's rows and
+  then by the session's lines.
 - The old step is 1024, which is also the position of a note that's dropped into an empty list.
 - Positions are compared as 64-bit floats, so -0 ties with 0, as do decimals that round alike.
 - An export is refused if a position isn't finite, an id is empty or repeated (even in another
