@@ -1,7 +1,11 @@
 # Notes
 
 ## Open questions
-None.
+- What should `--keep` do with a note that was dragged in the old app after its key was stored? Its
+  key may no longer fit its place, or may repeat one in its new list, so keeping it would break rule
+  4. Today the export is refused until that note's cell is emptied, one clash at a time. `convert`
+  could instead replace as few keys as possible, but it would have to guess which note was dragged,
+  and could change the key of one that wasn't.
 
 ## Rules that must always hold
 1. There's always room: a new key sorts strictly between its two neighbors.
@@ -13,6 +17,9 @@ None.
    it in the wrong place.
 7. Lists are independent. Each converts to just the keys that it would get alone, and an edit
    changes nothing in a list that neither held its note nor receives it.
+8. If I store the keys that `convert` printed, change nothing else, and convert again with `--keep`,
+   I get just the same output.
+9. Without `--keep`, stored keys make no difference to any answer.
 
 ## Other rules
 - The older note shows first in a tie. Age is counted across all lists, by the export's rows and
@@ -20,10 +27,19 @@ None.
 - The old step is 1024, which is also the position of a note that's dropped into an empty list.
 - Positions are compared as 64-bit floats, so -0 ties with 0, as do decimals that round alike.
 - An export is refused if a position isn't finite, an id is empty or repeated (even in another
-  list), it has a second id or position column, it lacks the `--by` column or has it twice, or any
-  of it isn't UTF-8. Its other columns are ignored, even if they share a name, and aren't copied to
-  the output.
-- `--by id` and `--by position` are refused, even with no export.
+  list), it has a second id or position column, it lacks the `--by` or `--keep` column or has it
+  twice, or any of it isn't UTF-8. Its other columns are ignored, even if they share a name, and
+  aren't copied to the output.
+- `--by id` and `--by position` are refused, even with no export. So is a `--keep` that names `id`,
+  `position` or the `--by` column.
+- With `--keep`, a note keeps the key in its cell. Empty cells are filled from the top of each list
+  down, by `between` of the key just above and the next kept key below. A list with no key at all
+  converts as it does without `--keep`.
+- A `--keep` cell is read exactly, spaces included. One that's neither empty nor a key refuses the
+  export, with its line.
+- Kept keys have to rise strictly in the order that I saw, in which the older note is first in a
+  tie. Otherwise the whole export is refused, at the line of the lower note of the first such pair,
+  in the first list that has one. Different lists may use the same keys.
 - Ids and lists' names are compared exactly, including case and spaces.
 - A moved note keeps its age for ties, even if it changes lists or passes through a stopped one. One
   that's removed and added again is new.
