@@ -175,6 +175,26 @@ pub fn spread(count: Size) -> List<Key> {
   keys
 }
 
+// The places of two kept keys, where the one above doesn't sort before the one below.
+pub data OutOfOrder { above: Size, below: Size }
+
+// Keys for a whole list, some of whose notes already have one. The others are filled in from the
+// top down.
+pub fn filled(kept: [Key?]) -> List<Key> {
+  if kept.all(key => key is none) { return spread(kept.size) }
+
+  var keys = List<Key>()
+  for at, cell in kept {
+    key = cell else continue
+    if not in_order(keys.last(), key) { fail OutOfOrder { above: keys.size - 1, below: at } }
+    while keys.size < at { keys.push(between(keys.last(), key)) }
+    keys.push(key)
+  }
+
+  while keys.size < kept.size { keys.push(between(keys.last(), none)) }
+  keys
+}
+
 // Writes a number in base 25, from b for 0 to z for 24.
 fn numeral(number: Int, width: Int) -> List<u8> {
   require number >= 0, width >= 0

@@ -94,3 +94,24 @@ test "a zigzag grows no faster where a counter has just begun" {
     expect high.letters.size <= 12 + 200 / 4
   }
 }
+
+// A dash stands for a note with no key.
+fn text_filled(cells: Str) -> Text {
+  filled(cells.words().map(cell => Key.read(cell))).map(made => "{made}").join(" ")
+}
+
+test "missing keys are filled in from the top down, around the kept ones" {
+  expect text_filled("e k - q w") == "e k n q w"
+  expect text_filled("- - e - - f w - -") == "c d e en et f w y z"
+  expect text_filled("b bb zz") == "b bb zz"
+}
+
+test "a list with no kept key is spread evenly" {
+  expect text_filled("- - -") == "f n v"
+  expect text_filled("") == ""
+}
+
+test "kept keys that fall or repeat are refused" {
+  expect text_filled(each("b q k", "- k k")) fails OutOfOrder { above: 1, below: 2 }
+  expect text_filled(each("q - - k b", "k - - k -")) fails OutOfOrder { above: 0, below: 3 }
+}
