@@ -1,23 +1,24 @@
 // Reads the old app's positions from CSV, and writes keys as CSV.
 import csv
 import ./board { Board }
+import ./keys { Key }
 import ./lists { Lists }
-import ./old_board { Row }
+import ./old_board { Kept, Row }
 
 pub data BadExport { line: Int, problem: Text }
 
 const expected_header = "expected a header with the columns id and position"
 
-// Reads the columns id, position and any `list_column`, and ignores the others.
-pub fn read_positions(text: Str, list_column: Str? = none) -> List<Row> {
+// Reads the columns id, position and any `list_column` and `key_column`, and ignores the others.
+pub fn read_positions(text: Str, list_column: Str? = none, key_column: Str? = none) -> List<Row> {
   claim if succeeds { result.all_distinct(row => row.id) }
 
-  read_rows(text, list_column) catch csv.ParseError(e) {
+  read_rows(text, list_column, key_column) catch csv.ParseError(e) {
     fail BadExport { line: e.line, problem: "{e.kind.message()}" }
   }
 }
 
-fn read_rows(text: Str, list_column: Str?) -> List<Row> {
+fn read_rows(text: Str, list_column: Str?, key_column: Str?) -> List<Row> {
   claim if succeeds { result.all_distinct(row => row.id) }
 
   // A named reader would refuse other columns that share a name.
@@ -25,6 +26,7 @@ fn read_rows(text: Str, list_column: Str?) -> List<Row> {
   _ = reader.next()
   column_count = reader.row.size
   list_at = list_column.map(name => find_column(reader, name, "there's no column called {name}"))
+  key_at = key_column.map(name => find_column(reader, name, "there's no column called {name}"))
   id_at = find_column(reader, "id", expected_header)
   position_at = find_column(reader, "position", expected_header)
 
@@ -44,10 +46,21 @@ fn read_rows(text: Str, list_column: Str?) -> List<Row> {
     }
 
     ids.add(id)
-    rows.push(Row { id, position, list: if list_at is some(at) { reader.row[at] } else { "" } })
+    rows.push(Row {
+      id,
+      position,
+      list: if list_at is some(at) { reader.row[at] } else { "" },
+      kept: if key_at is some(at) { read_kept(reader.row[at], line) } else { none },
+    })
   }
 
   rows
+}
+
+fn read_kept(cell: Str, line: Int) -> Kept? {
+  if cell.is_empty() { return none }
+  key = Key.read(cell) else fail BadExport { line, problem: "the key {Key.misfit}" }
+  Kept { key, line }
 }
 
 fn find_column(header: csv.Reader, name: Str, if_missing: Str) -> Size {

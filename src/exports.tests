@@ -49,3 +49,20 @@ test "an export is read just when it has one id and one position, whatever else 
     expect read_positions(text) fails BadExport { line: 1, .. }
   }
 }
+
+test "a key is read with its line, and an empty cell has none" {
+  rows = read_positions("id,key,position\na,,1\n\nb,bn,2\nc,\"\",3\nd,\"z\",4", key_column: "key")
+  expect rows.map(row => row.kept.map(kept => "{kept.key} at {kept.line}") else "none")
+    == ["none", "bn at 4", "none", "z at 6"]
+}
+
+test "a cell that isn't exactly a key is refused, but only in the column that's kept" {
+  cell = each(" ", " n", "n ", "n\t", "\"n\n\"", "N", "a", "na", "n1", "é", "NULL")
+  export = "id,key,position\na,e,1\nb,{cell},2\n"
+  expect read_positions(export, key_column: "key") fails BadExport {
+    line: 3,
+    problem: "the key must be letters from a to z, and not end in a",
+  }
+
+  expect read_positions(export) == [Row { id: "a", position: 1.0 }, Row { id: "b", position: 2.0 }]
+}

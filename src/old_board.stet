@@ -1,9 +1,13 @@
 // Notes as the old app showed them: by position, with the older note first in a tie.
+import ./keys { Key }
 import ./old_app { OldApp, Position }
 import ./steps { Step, stepped }
 
 // A note as the old app exports it. `list` is empty if the lists aren't kept apart.
-pub data Row { id: Text, position: Position, list: Text = "" }
+pub data Row { id: Text, position: Position, list: Text = "", kept: Kept? = none }
+
+// A key that a note already has, and the export's line that gave it.
+pub data Kept { key: Key, line: Int }
 
 // A note that was made later has a higher `serial`.
 pub data OldNote { id: Text, position: Position, serial: Int }
