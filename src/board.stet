@@ -33,6 +33,16 @@ pub fn Board.converted(original: OldBoard) -> Board {
   }
 }
 
+// `kept` has each note's key, if it has one, in the order that the notes show.
+pub fn Board.keeping(original: OldBoard, kept: [Key?]) -> Board {
+  require kept.size == original.notes.size
+
+  filled = keys.filled(kept)
+  Board {
+    notes: List.filled_by(filled.size, at => Note { id: original.notes[at].id, key: filled[at] }),
+  }
+}
+
 // Conversion in the user's terms, without the old board's own comparison: any two rows get keys,
 // and the earlier row's sorts first unless its position is greater.
 pub proof fn conversion_keeps_order(rows: [Row], earlier: Int, later: Int) {
