@@ -2,7 +2,6 @@
 import csv
 import ./board { Board }
 import ./keys { Key }
-import ./lists { Lists }
 import ./old_board { Kept, Row }
 
 pub data BadExport { line: Int, problem: Text }
@@ -79,11 +78,11 @@ pub fn write_keys(board: Board) -> Text {
   writer.take_text()
 }
 
-pub fn write_keys_by_list(lists: Lists) -> Text {
+pub fn write_keys_by_list<T>(lists: Map<Text, T>, board_of: fn(T) -> read Board) -> Text {
   var writer = csv.Writer.for_programs(',', line_ending: :lf)
   writer.write_row(["id", "list", "key"])
-  for name, replay in lists.replays {
-    for note in replay.board.notes { writer.write_row([note.id, name, "{note.key}"]) }
+  for name, list in lists {
+    for note in board_of(list).notes { writer.write_row([note.id, name, "{note.key}"]) }
   }
 
   writer.take_text()

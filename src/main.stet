@@ -4,6 +4,7 @@ import io
 import system
 import ./board { Board }
 import ./exports
+import ./keeping
 import ./keys { Key }
 import ./lists { Lists }
 import ./old_board { OldBoard, Row }
@@ -27,21 +28,22 @@ data Neighbors {
   before: Key?,  // the next note's key, unless the note goes last
 } where keys.in_order(after, before), "--after has to sort earlier than --before"
 
-type ListColumn = Text where it != "id" and it != "position", "can't be id or position"
+type OtherColumn = Text where it != "id" and it != "position", "can't be id or position"
 
 data Converting {
-  by: ListColumn?,  // keep lists apart by this column, and print id,list,key
-}
+  by: OtherColumn?,    // keep lists apart by this column, and print id,list,key
+  keep: OtherColumn?,  // keep the keys in this column, and fill in only the empty ones
+} where keep is none or keep != by, "--keep can't be the --by column"
 
 data Replaying {
   from: cli.FileOrDash?,  // start from this CSV of id,position, and not from an empty list
-  by: ListColumn?,        // keep lists apart by this column, and let an edit say `in LIST`
+  by: OtherColumn?,       // keep lists apart by this column, and let an edit say `in LIST`
   keys: Bool,             // print the final CSV of id,key in place of the report
 }
 
 Options is cli.Cli { command as "COMMAND" }
 Neighbors is cli.Cli { after as "--after KEY", before as "--before KEY" }
-Converting is cli.Cli { by as "--by COLUMN" }
+Converting is cli.Cli { by as "--by COLUMN", keep as "--keep COLUMN" }
 Replaying is cli.Cli { from as "--from POSITIONS", by as "--by COLUMN" }
 
 data Failure { exit_code: u8, message: Text }
@@ -58,9 +60,9 @@ fn bad_line(file: cli.FileOrDash, line: Int, problem: Str) -> Failure {
   Failure { exit_code: 2, message: "{file.text()}:{line}: {problem}" }
 }
 
-fn read_rows(file: cli.FileOrDash, by: Str?) -> List<Row> {
+fn read_rows(file: cli.FileOrDash, by: Str?, keep: Str? = none) -> List<Row> {
   text = read_text(file)
-  exports.read_positions(text, by) catch e { fail bad_line(file, e.line, e.problem) }
+  exports.read_positions(text, by, keep) catch e { fail bad_line(file, e.line, e.problem) }
 }
 
 fn read_old_board(file: cli.FileOrDash) -> OldBoard { OldBoard.of(read_rows(file, none)) }
@@ -81,7 +83,17 @@ fn converted(positions: cli.FileOrDash, by: Str?) -> Text {
     return exports.write_keys(Board.converted(read_old_board(positions)))
   }
 
-  exports.write_keys_by_list(Lists.of(read_rows(positions, by)))
+  exports.write_keys_by_list(Lists.of(read_rows(positions, by)).replays, replay => replay.board)
+}
+
+fn converted_keeping(positions: cli.FileOrDash, by: Str?, keep: Str) -> Text {
+  rows = read_rows(positions, by, keep)
+  {
+    if by is none { return exports.write_keys(keeping.converted(rows)) }
+    exports.write_keys_by_list(keeping.converted_by_list(rows), board => board)
+  } catch clash {
+    fail bad_line(positions, clash.below_kept.line, "{clash}")
+  }
 }
 
 // Returns 1 if the old version showed a wrong order.
@@ -123,7 +135,7 @@ fn replay_by_list(session: cli.FileOrDash, options: Replaying) -> u8 {
 
   print(
     if options.keys {
-      exports.write_keys_by_list(lists)
+      exports.write_keys_by_list(lists.replays, replay => replay.board)
     } else {
       report.write_by_list(lists, edits.size)
     }
@@ -134,7 +146,13 @@ fn replay_by_list(session: cli.FileOrDash, options: Replaying) -> u8 {
 fn run(command: Command) -> u8 {
   match command {
     :between(neighbors) => print("{keys.between(neighbors.after, neighbors.before)}\n")
-    :convert(positions, options) => print(converted(positions, options.by))
+    :convert(positions, options) => print(
+      if options.keep is some(keep) {
+        converted_keeping(positions, options.by, keep)
+      } else {
+        converted(positions, options.by)
+      }
+    )
     :replay(session, options) => return run_replay(session, options)
   }
 

@@ -170,6 +170,116 @@ test "an id can't be in two lists" with scenarios {
   })
 }
 
+fn convert(export: Str, options: Str) -> CommandResult {
+  write_file("notes.csv", export)
+  run_command("convert notes.csv {options}")
+}
+
+const groceries = "id,position,key\nmilk,1024,e\nbread,2048,k\ntea,3072,q\nrice,4096,w\njam,2560,\n"
+
+test "convert keeps stored keys, but only with --keep" with scenarios {
+  with_tool(() => {
+    expect convert(groceries, "--keep key")
+      == CommandResult { stdout: "id,key\nmilk,e\nbread,k\njam,n\ntea,q\nrice,w\n" }
+    expect convert(groceries, "")
+      == CommandResult { stdout: "id,key\nmilk,d\nbread,i\njam,n\ntea,s\nrice,x\n" }
+    expect convert("id,position,key\n", "--keep key") == CommandResult { stdout: "id,key\n" }
+  })
+}
+
+test "convert --keep fills each run of empty cells from the top down" with scenarios {
+  export = """
+    sort_key,id,position
+    w,rice,3072
+    e,milk,1024
+    f,bread,2048
+    ,oil,0
+    ,salt,-1024
+    ,jam,1536
+    ,tea,1280
+    ,figs,4096
+    ,eggs,5120
+    """
+  with_tool(() => {
+    expect convert(export, "--keep sort_key") == CommandResult {
+      stdout: "id,key\nsalt,c\noil,d\nmilk,e\ntea,en\njam,et\nbread,f\nrice,w\nfigs,y\neggs,z\n",
+    }
+  })
+}
+
+test "convert --keep works list by list" with scenarios {
+  export = """
+    id,notebook,position,key
+    milk,home,1024,h
+    plan,work,1024,h
+    tea,home,2048,t
+    call,work,2048,t
+    map,trip,2048,
+    jam,home,1024,
+    memo,work,3072,
+    tent,trip,1024,
+    boots,trip,3072,
+    """
+  with_tool(() => {
+    expect convert(export, "--by notebook --keep key") == CommandResult {
+      stdout: """
+        id,list,key
+        milk,home,h
+        jam,home,n
+        tea,home,t
+        plan,work,h
+        call,work,t
+        memo,work,w
+        tent,trip,f
+        map,trip,n
+        boots,trip,v
+
+        """,
+    }
+
+    // Without --by they're one list, in which the keys repeat.
+    expect is_refused(convert(export, "--keep key"), ":3: plan shows below milk (line 2)")
+  })
+}
+
+test "convert --keep names both notes whose keys contradict their order" with scenarios {
+  with_tool(() => {
+    expect convert(groceries.replace("milk,1024", "milk,2800"), "--keep key") == CommandResult {
+      exit_code: 2,
+      stderr: "room: notes.csv:2: milk shows below bread (line 3), "
+        + "but its key e doesn't sort after k. Empty the key of the note that was moved\n",
+    }
+
+    expect convert(groceries.replace("milk,1024,e", "milk,2800,"), "--keep key")
+      == CommandResult { stdout: "id,key\nbread,k\njam,n\nmilk,o\ntea,q\nrice,w\n" }
+  })
+}
+
+test "convert --keep names a cell or a column that it can't use" with scenarios {
+  with_tool(() => {
+    expect is_refused(
+      convert("id,position,key\nmilk,1024,e\nbread,2048,ka\ntea,3072,\n", "--keep key"),
+      "notes.csv:3: the key must be",
+    )
+    expect is_refused(
+      convert(groceries, "--keep sort_key"),
+      ":1: there's no column called sort_key",
+    )
+    expect is_refused(convert("id,key,position,key\n", "--keep key"), "two columns are called key")
+    expect is_refused(convert(groceries, "--by key --keep key"), "--keep can't be the --by column")
+    column = each("id", "position")
+    result = convert("id,position\nbread,1024\nmilk,2048\n", "--keep {column}")
+    expect is_refused(result, "--keep") and is_refused(result, "can't be id or position")
+  })
+}
+
+test "replay doesn't take --keep" with scenarios {
+  with_tool(() => {
+    write_file("notes.csv", groceries)
+    expect is_refused(run_command("replay - --from notes.csv --keep key"), "--keep")
+  })
+}
+
 test "replay reports the storage of a session with no collision" with scenarios {
   with_tool(() => {
     write_file("session", "add a last\nadd b last\nmove b first\n")
