@@ -1,6 +1,8 @@
 // These tests run the real main on a simulated machine.
+import random
 import server/scenarios { CommandResult, run_command, start_command, write_file }
 import ./crowded
+import ./keeping_model
 
 fn with_tool(scene: fn()) { scenarios.run(main, autostart: false, scene) }
 
@@ -270,6 +272,64 @@ test "convert --keep names a cell or a column that it can't use" with scenarios 
     column = each("id", "position")
     result = convert("id,position\nbread,1024\nmilk,2048\n", "--keep {column}")
     expect is_refused(result, "--keep") and is_refused(result, "can't be id or position")
+  })
+}
+
+data StoredNote { id: Size, list: ListName, position: Spelling, key: Text }
+
+fn export_of(notes: [StoredNote]) -> Text {
+  "key,id,notebook,position\n"
+    + notes.map(note => "{note.key},{note.id},{note.list.text},{note.position.text}\n").join("")
+}
+
+// These rise, and most leave little room between them.
+const tight_keys = ["aab", "an", "b", "bab", "bb", "bzz", "c", "cb", "n", "yzz", "z", "zn", "zzz"]
+
+// About half of the notes have a key that fits their place, until some of them are dragged.
+fn stored_notes(seed: Int, lists: [ListName]) -> List<StoredNote> {
+  var rng = random.new(seed)
+  var notes = List.filled_by(rng.below(tight_keys.size + 1), id => StoredNote {
+    id,
+    list: lists[rng.below(lists.size)],
+    position: Spelling.all[rng.below(Spelling.all.size)],
+    key: "",
+  })
+
+  for place, note in notes.sorted_by(note => note.position.rank) {
+    if rng.below(2) == 0 { notes[note.id].key = tight_keys[place] }
+  }
+
+  for edit note in notes {
+    if rng.below(10) == 0 { note.position = Spelling.all[rng.below(Spelling.all.size)] }
+    if rng.below(20) == 0 { note.key = tight_keys[rng.below(tight_keys.size)] }
+  }
+
+  notes
+}
+
+test "convert --keep agrees with a model, and gives the same again once its keys are stored"
+    with scenarios {
+  has_lists = each(false, true)
+  notes = stored_notes(each(0..100), if has_lists { ListName.all[..3] } else { [ListName.home] })
+  options = if has_lists { "--by notebook --keep key" } else { "--keep key" }
+  with_tool(() => {
+    result = convert(export_of(notes), options)
+    var expected = if has_lists { "id,list,key\n" } else { "id,key\n" }, stored = copy notes
+    for list, own in notes.group_by(note => note.list) {
+      shown = own.sorted_by(note => note.position.rank)
+      keys = keeping_model.keys_for(shown.map(note => note.key)) else {
+        expect is_refused(result, "doesn't sort after")
+        return
+      }
+
+      for at, note in shown {
+        expected.add("{note.id},{if has_lists { "{list.text}," } else { "" }}{keys[at]}\n")
+        stored[note.id].key = keys[at]
+      }
+    }
+
+    expect result == CommandResult { stdout: expected }
+    expect convert(export_of(stored), options) == result
   })
 }
 
