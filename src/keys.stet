@@ -178,20 +178,94 @@ pub fn spread(count: Size) -> List<Key> {
 // The places of two kept keys, where the one above doesn't sort before the one below.
 pub data OutOfOrder { above: Size, below: Size }
 
+pub spec fn rises(kept: [Key?]) -> Bool {
+  every j in 0..kept.size {
+    every i in 0..j {
+      if kept[i] is some(above) and kept[j] is some(below) { above.letters < below.letters }
+    }
+  }
+}
+
+// Whether each missing key is what `between` gives for the key above it and the next kept one.
+spec fn fills_gaps(keys: [Key], kept: [Key?]) -> Bool {
+  every at, key in keys {
+    if at < kept.size and kept[at] is none {
+      in_order(keys.get(at - 1), next_kept(kept, at))
+        and key == between(keys.get(at - 1), next_kept(kept, at))
+    }
+  }
+}
+
+proof fn next_kept_skips_gap(kept: [Key?], from: Int, to: Int) {
+  require 0 <= from <= to <= kept.size, every at in from..to { kept[at] is none }
+  claim next_kept(kept, from) == next_kept(kept, to)
+  decreases to - from
+
+  if from < to { next_kept_skips_gap(kept, from + 1, to) }
+}
+
+// The first kept key at this place or below it.
+spec fn next_kept(kept: [Key?], from: Int) -> Key? {
+  decreases kept.size - from
+
+  if not (0 <= from < kept.size) { return none }
+  kept[from] else next_kept(kept, from + 1)
+}
+
 // Keys for a whole list, some of whose notes already have one. The others are filled in from the
 // top down.
 pub fn filled(kept: [Key?]) -> List<Key> {
+  claim succeeds == rises(kept)
+  claim if succeeds { result.size == kept.size }
+  claim if succeeds {
+    every at, cell in kept { cell is none or cell == result[at] }
+  }
+
+  // Whatever was kept, the keys sort in the list's order, with no ties.
+  claim if succeeds {
+    every j in 0..result.size {
+      every i in 0..j { result[i].letters < result[j].letters }
+    }
+  }
+
+  claim if kept.all(key => key is none) {
+    succeeds and result == spread(kept.size)
+  } else if succeeds {
+    fills_gaps(result, kept)
+  }
+
   if kept.all(key => key is none) { return spread(kept.size) }
 
   var keys = List<Key>()
   for at, cell in kept {
+    invariant keys.size <= at and (keys.is_empty() or kept[keys.size - 1] is not none)
+    invariant every i in keys.size..at { kept[i] is none }
+    invariant every i, made in keys { kept[i] is none or kept[i] == made }
+    invariant every j in 0..keys.size {
+      every i in 0..j { keys[i].letters < keys[j].letters }
+    }
+
+    invariant fills_gaps(keys, kept)
+
     key = cell else continue
     if not in_order(keys.last(), key) { fail OutOfOrder { above: keys.size - 1, below: at } }
-    while keys.size < at { keys.push(between(keys.last(), key)) }
+    while keys.size < at {
+      invariant fills_gaps(keys, kept)
+
+      proof next_kept_skips_gap(kept, keys.size, at)
+      keys.push(between(keys.last(), key))
+    }
+
     keys.push(key)
   }
 
-  while keys.size < kept.size { keys.push(between(keys.last(), none)) }
+  while keys.size < kept.size {
+    invariant fills_gaps(keys, kept)
+
+    proof next_kept_skips_gap(kept, keys.size, kept.size)
+    keys.push(between(keys.last(), none))
+  }
+
   keys
 }
 
