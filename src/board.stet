@@ -36,6 +36,11 @@ pub fn Board.converted(original: OldBoard) -> Board {
 // `kept` has each note's key, if it has one, in the order that the notes show.
 pub fn Board.keeping(original: OldBoard, kept: [Key?]) -> Board {
   require kept.size == original.notes.size
+  claim succeeds == keys.rises(kept)
+  claim if succeeds { shows_same_order(result, original) }
+  claim if succeeds {
+    every at, note in result.notes { note.key == keys.filled(kept)[at] }
+  }
 
   filled = keys.filled(kept)
   Board {

@@ -1,5 +1,6 @@
 // Converts an export in which some notes already have keys.
-import ./board { Board }
+import ./board { Board, shows_same_order }
+import ./keys
 import ./old_board { Kept, OldBoard, Row }
 
 // Two notes whose keys can't both be kept without changing the order that the user saw. That
@@ -14,8 +15,40 @@ pub Clash is Shown {
   }
 }
 
+// Whether the kept keys sort as the user saw their notes: by position, and then by row.
+pub spec fn keys_fit(rows: [Row]) -> Bool {
+  opaque
+
+  every j in 0..rows.size {
+    every i in 0..j {
+      if rows[i].kept is some(older) and rows[j].kept is some(newer) {
+        older.key.letters != newer.key.letters
+          and (older.key.letters < newer.key.letters) == (rows[i].position <= rows[j].position)
+      }
+    }
+  }
+}
+
 // The rows are one list's, in the order that their notes were made.
 pub fn converted(rows: [Row]) -> Board {
+  claim succeeds == keys_fit(rows)
+
+  // The notes are in the order that the user saw, and a board's keys always sort in its order.
+  claim if succeeds { shows_same_order(result, OldBoard.of(rows)) }
+
+  // No stored key changes.
+  claim if succeeds {
+    every row in rows {
+      any note in result.notes {
+        note.id == row.id and (row.kept is none or row.kept?.key == note.key)
+      }
+    }
+  }
+
+  claim if rows.all(row => row.kept is none) {
+    succeeds and result.notes == Board.converted(OldBoard.of(rows)).notes
+  }
+
   original = OldBoard.of(rows)
   Board.keeping(original, original.notes.map(note => rows[note.serial].kept?.key)) catch pair {
     fail clash(rows[original.notes[pair.above].serial], rows[original.notes[pair.below].serial])
@@ -30,7 +63,57 @@ fn clash(above: Row, below: Row) -> Clash {
 
 // The boards are by name, in the order that the lists began.
 pub fn converted_by_list(rows: [Row]) -> Map<Text, Board> {
+  claim succeeds == every row in rows { keys_fit(rows.filter(other => other.list == row.list)) }
+  claim if succeeds {
+    every row in rows { result.has(row.list) }
+  }
+
+  // Each list gets just the keys that it would get alone.
+  claim if succeeds {
+    every name, board in result {
+      board.notes == converted(rows.filter(row => row.list == name)).notes
+    }
+  }
+
   var boards = Map<Text, Board>()
-  for name, own_rows in rows.group_by(row => row.list) { boards[name] = converted(own_rows) }
+  groups = rows.group_by(row => row.list)
+  for name, own_rows in groups {
+    invariant every done, _ in groups {
+      _rest.has(done) or (boards.has(done) and keys_fit(groups[done]))
+    }
+
+    invariant every done, board in boards {
+      groups.has(done) and converted(groups[done]) returns alone and board.notes == alone.notes
+    }
+
+    boards[name] = converted(own_rows)
+  }
+
   boards
+}
+
+// Storing the keys that a conversion gave, with `--keep` or without, and converting again gives the
+// same notes and keys.
+pub proof fn converting_again_changes_nothing(rows: [Row], first: Board, stored: [Row]) {
+  require rows.all_distinct(row => row.id), shows_same_order(first, OldBoard.of(rows))
+  require stored.size == rows.size
+  require every at, row in stored {
+    row.id == rows[at].id
+      and identical(row.position, rows[at].position)
+      and any note in first.notes { note.id == row.id and row.kept?.key == note.key }
+  }
+
+  claim keys_fit(stored)
+  claim if converted(stored) returns again { again.notes == first.notes }
+
+  original = OldBoard.of(rows)
+  prove identical(old_board.numbered(stored), old_board.numbered(rows))
+  prove identical(OldBoard.of(stored).notes, original.notes)
+  prove first.has_distinct_ids()
+  prove every note in original.notes {
+    0 <= note.serial < rows.size and rows[note.serial].id == note.id
+  }
+
+  prove every at, note in original.notes { stored[note.serial].kept?.key == first.notes[at].key }
+  prove keys.rises(original.notes.map(note => stored[note.serial].kept?.key))
 }
