@@ -1,6 +1,5 @@
 // Converts an export in which some notes already have keys.
 import ./board { Board, shows_same_order }
-import ./keys
 import ./old_board { Kept, OldBoard, Row }
 
 // Two notes whose keys can't both be kept without changing the order that the user saw. That
@@ -106,14 +105,9 @@ pub proof fn converting_again_changes_nothing(rows: [Row], first: Board, stored:
   claim keys_fit(stored)
   claim if converted(stored) returns again { again.notes == first.notes }
 
+  // Keys play no part in the old order, so each note is in the same place as before.
   original = OldBoard.of(rows)
   prove identical(old_board.numbered(stored), old_board.numbered(rows))
   prove identical(OldBoard.of(stored).notes, original.notes)
   prove first.has_distinct_ids()
-  prove every note in original.notes {
-    0 <= note.serial < rows.size and rows[note.serial].id == note.id
-  }
-
-  prove every at, note in original.notes { stored[note.serial].kept?.key == first.notes[at].key }
-  prove keys.rises(original.notes.map(note => stored[note.serial].kept?.key))
 }

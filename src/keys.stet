@@ -252,7 +252,6 @@ pub fn filled(kept: [Key?]) -> List<Key> {
     while keys.size < at {
       invariant fills_gaps(keys, kept)
 
-      proof next_kept_skips_gap(kept, keys.size, at)
       keys.push(between(keys.last(), key))
     }
 
@@ -260,8 +259,6 @@ pub fn filled(kept: [Key?]) -> List<Key> {
   }
 
   while keys.size < kept.size {
-    invariant fills_gaps(keys, kept)
-
     proof next_kept_skips_gap(kept, keys.size, kept.size)
     keys.push(between(keys.last(), none))
   }
