@@ -30,6 +30,36 @@ rows, so export the oldest first. A file named `-` is standard input, here and i
     tea,q
     rice,w
 
+## Convert again, keeping stored keys
+Give `convert` the column where you stored the keys. A note with a key there keeps it, and one whose
+cell is empty gets a new one. Here jam was made after the first conversion.
+
+    $ cat examples/stored.csv
+    id,position,key
+    milk,1024,e
+    bread,2048,k
+    tea,3072,q
+    rice,4096,w
+    jam,2560,
+    $ tmp/main convert examples/stored.csv --keep key
+    id,key
+    milk,e
+    bread,k
+    jam,n
+    tea,q
+    rice,w
+
+Empty cells are filled from the top of the list down, each with what `between` prints for the key
+just above it and the next kept key below. A list with no key at all converts as it does without
+`--keep`. With `--by` (below), this goes list by list, and different lists may use the same keys. A
+cell that's neither empty nor exactly a key refuses the export. `replay` doesn't take `--keep`.
+
+**If you drag a note in the old app, empty its key before you convert again.** Its stored key may no
+longer fit its place, or may repeat one in its new list. Keeping that key would change the order
+that you saw, so `convert` prints no keys, names the first two notes that clash, and exits with 2.
+
+    room: notes.csv:2: milk shows below bread (line 3), but its key e doesn't sort after k. Empty the key of the note that was moved
+
 ## Replay a session
 Each line of a session is `add NOTE SPOT`, `move NOTE SPOT` or `remove NOTE`, where SPOT is `first`,
 `last`, `after NOTE` or `before NOTE`. Quotes and `#` comments work as in a shell. Without `--from`,
@@ -117,12 +147,19 @@ list like any other. The exit code is 1 if any list showed a wrong order.
 
 With `--by`:
 - Every row's note starts in the list that it names, and no note is ever in two lists.
-- Each list converts to just the keys that it would get alone.
+- Each list converts to just the keys that it would get alone, with `--keep` or without.
 - After an edit, its note is in the list and at the spot where it was dropped, or in no list if it
   was removed. No list is lost, and every other note keeps its list, key and order.
 - An edit changes nothing in a list that neither held its note nor receives it.
 - An edit is refused just for the reasons above, or if it adds a note without saying to which list,
   and then nothing changes in any list.
+
+With `--keep`, of each list's rows once they've been read:
+- Every note that has a key keeps it, and all the keys sort in the order that the user saw.
+- The rows are refused just when two kept keys are the same, or sort against that order.
+- A list with no key at all gets the keys that it would without `--keep`. In any other, each new key
+  is what `between` gives for the key just above it and the next kept key below.
+- If a conversion's keys are stored and nothing else changes, converting again gives the same keys.
 
 These hold in each list, whatever position Rust returns:
 - Both versions have the same order until a collision is recorded, and until a wrongly ordered note
@@ -132,10 +169,12 @@ These hold in each list, whatever position Rust returns:
 - When a wrongly ordered note is recorded, the two orders really differ. The keys have that note in
   the place that it's said to belong in, and the old version has it in the other place that's given.
 
-The proofs stop at what `Replay.apply` and `Lists.apply` record, and what `Board.converted` and
-`Lists.of` return, so they say nothing of what's printed. The rule about which drops are collisions
-is proved of one list's replay, and not again of `Lists.apply`. Apart from making a key, the proofs
-cover only calls that don't panic.
+The proofs stop at what `Replay.apply` and `Lists.apply` record, and what `Board.converted`,
+`Lists.of`, `keeping.converted` and `keeping.converted_by_list` return, so they say nothing of
+what's printed. The rule about which drops are collisions is proved of one list's replay, and not
+again of `Lists.apply`. The rule about which new keys fill the gaps is proved of `keys.filled` and
+`Board.keeping`, and not again of `keeping.converted`. Apart from making a key, the proofs cover
+only calls that don't panic.
 
 ## What's only tested
 - The Rust function. That it never returns NaN is checked on every call.
@@ -148,6 +187,9 @@ cover only calls that don't panic.
 - With `--by`, the order of the lists, a note's age and old position when it changes lists, each
   list's collisions and their causes, and which list went wrong first. They're compared with a model
   of several lists. That other lists don't slow an edit is tested on a million notes.
+- With `--keep`, reading the cells, the order of the lists, and which two notes a refusal names. The
+  whole output is compared with a model that runs `between`, and with a second conversion.
+- That stored keys make no difference without `--keep`.
 - The sizes of keys, and the storage figures, which are compared with the keys that `--keys` prints.
 - That the command hands every edit of a session to the replay, in order.
 - Reading CSV and sessions, the command line, exit codes, and all that's printed.
