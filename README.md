@@ -135,46 +135,51 @@ list like any other. The exit code is 1 if any list showed a wrong order.
 100,000 edits on a million notes in 50,000 lists take about a second, and 450 MB.
 
 ## What's proved
+The proofs start once the files have been read, and stop before anything is printed. Apart from
+making a key, they cover only calls that don't panic. *The old order* is by position, with ties in
+the order of the export's rows. That's what the user saw only if the export has the oldest first.
+
+Making keys and converting:
 - For any two keys in order, and at either end, making a key succeeds and gives a valid key that
   sorts strictly between its neighbors.
 - No two notes that are read from an export share an id, and no edit makes two share one.
-- Conversion gives every row a key, and the keys sort as the positions did, with ties in row order.
-- A replay starts with all the notes that it's given, in the same order.
-- Each edit that a replay is given is made, even after the old version has stopped. Its note is then
-  where it was dropped, or gone if it was removed, and every other note keeps its key and order.
+- Conversion gives every note a key, and the keys sort in the old order.
+
+Converting with `--keep`:
+- Every note that has a key keeps it, and each list's keys sort in the old order.
+- Valid keys are refused just when two in one list are the same, or sort against the old order. Then
+  no list is converted.
+- A list with no key at all gets the keys that it would without `--keep`.
+- In any other list, each new key is what `between` gives for the key just above it and the next
+  kept key below. That's proved of the step that fills the gaps. That `convert` hands on just those
+  new keys is only tested.
+- If a conversion's keys are stored and nothing else changes, not even the order of the rows,
+  converting again gives the same keys.
+
+Replaying:
+- A replay starts with all the notes that it's given, in the old order.
 - An edit is refused just when it names a missing note, adds one twice or puts one beside itself,
   and then nothing changes.
+- Every other edit is made, even after the old version has stopped. Its note is then where it was
+  dropped, or gone if it was removed, and every other note keeps its key and order.
 
-With `--by`:
-- Every row's note starts in the list that it names, and no note is ever in two lists.
+Keeping lists apart with `--by`:
+- Every note starts in the list that its row names, and no note is ever in two lists.
 - Each list converts to just the keys that it would get alone, with `--keep` or without.
+- An edit is refused just for the reasons above, or if it adds a note without saying to which list,
+  and then nothing changes in any list.
 - After an edit, its note is in the list and at the spot where it was dropped, or in no list if it
   was removed. No list is lost, and every other note keeps its list, key and order.
 - An edit changes nothing in a list that neither held its note nor receives it.
-- An edit is refused just for the reasons above, or if it adds a note without saying to which list,
-  and then nothing changes in any list.
 
-With `--keep`, of each list's rows once they've been read:
-- Every note that has a key keeps it, and all the keys sort in the order that the user saw.
-- The rows are refused just when two kept keys are the same, or sort against that order.
-- A list with no key at all gets the keys that it would without `--keep`. In any other, each new key
-  is what `between` gives for the key just above it and the next kept key below.
-- If a conversion's keys are stored and nothing else changes, converting again gives the same keys.
-
-These hold in each list, whatever position Rust returns:
-- Both versions have the same order until a collision is recorded, and until a wrongly ordered note
-  is. That first note is never replaced by a later one.
+Comparing the two versions, in each list and whatever position Rust returns:
+- Both versions have the same order until a note is recorded as wrongly ordered, which never happens
+  without a collision. That first note is never replaced by a later one.
+- When a note is recorded as wrongly ordered, the two orders really differ. The keys have it in the
+  place where it's said to belong, and the old version has it in the place where it's said to show.
 - Until the old version stops, a drop is recorded as a collision unless its note shows in the right
   place, strictly between its neighbors' positions. No other edit is, and no collision is lost.
-- When a wrongly ordered note is recorded, the two orders really differ. The keys have that note in
-  the place that it's said to belong in, and the old version has it in the other place that's given.
-
-The proofs stop at what `Replay.apply` and `Lists.apply` record, and what `Board.converted`,
-`Lists.of`, `keeping.converted` and `keeping.converted_by_list` return, so they say nothing of
-what's printed. The rule about which drops are collisions is proved of one list's replay, and not
-again of `Lists.apply`. The rule about which new keys fill the gaps is proved of `keys.filled` and
-`Board.keeping`, and not again of `keeping.converted`. Apart from making a key, the proofs cover
-only calls that don't panic.
+  With `--by`, this last rule is only tested.
 
 ## What's only tested
 - The Rust function. That it never returns NaN is checked on every call.
