@@ -48,3 +48,55 @@ All of it ran through the built program.
 - Keys have no size limit. README.md's "a letter for each" drop isn't the worst case, though: 321
   drops in a row, and then 1,000 that turn after every second drop, made a key of 1,504 letters.
 - Replays on one huge list are slow. 100,000 moves among 100,000 notes took 24 seconds.
+
+## 2027-01-09, at 59a64bc
+I looked where the review above didn't, and found no new bug. Its bug and questions still stand. The
+first question below is worth settling before you convert real notes.
+
+### What I tried
+All of it ran through the built program.
+- The edits that narrowed a gap, against a model written from NOTES.md: 3,000 random sessions, half
+  with `--by`, with 17,469 collisions and chains of up to 60 edits. Every listed edit and gap agreed,
+  also through "and its causes, as above".
+- 4,000 session lines with quotes, backslashes, `#` and odd spaces, against `sh`. They differed only
+  where a line held a lone CR, which is read as a space.
+- Repeated, empty and misspelled options, folders, closed streams, pipes as files, odd file names,
+  control characters in ids, and the program run through a link.
+- The Rust helper missing (exit 2) and killed during a replay (exit 101). Each says so, and prints
+  no report.
+- A million moves in each of eight patterns on short lists (each under 3 seconds), 300,000
+  collisions, a chain of 20,000 edits, and 20,000 lists that all collide (7 seconds, 1.1 GB).
+- Exports that hold the notes' text, up to 4.2 GB (12 seconds, and about that much memory).
+- Keys' sizes in 150 gaps that the program had made. 100,000 drops in a row added at most 8 letters,
+  and a zigzag a letter for every four, as README.md says.
+- Exports made by `sqlite3` 3.40.
+
+### For the owner to decide
+- **Should README.md say to export positions with all of their digits, or `convert` report ties?**
+  `sqlite3 -csv` rounds a position to 15 digits. Crowded notes then tie, and are converted in the
+  order of their rows, with exit 0 and no warning. Here the old app shows milk first, at 1024, and
+  bread, the older note, at 1024.0000000000005:
+
+      $ sqlite3 -csv -header notes.db 'select id, position from notes order by rowid' > notes.csv
+      $ cat notes.csv
+      id,position
+      bread,1024.0
+      milk,1024.0
+      $ tmp/main convert notes.csv
+      id,key
+      bread,h
+      milk,t
+
+  With drops just below a note at 1024, this gave a wrong order from the 47th on, though the old app
+  first collides at the 53rd. `replay --from` also reports a collision that the old app wouldn't have
+  had. The answers are right for the file, so I don't count it as a bug. But these are the notes that
+  the tool is for, and all that README.md asks of an export's order is the oldest first. Selecting
+  `quote(position) as position` gave the right order each time.
+- **Should a step that a huge position swallows count as a cause?** With a last note at
+  9223372036854775807, `add a last` ties with it, and is reported. `add b before a` then collides in
+  that tie, and its report says "No earlier edit narrowed the gap", though line 1 left that gap.
+- **Should standard input be refused when it's given twice under different names?** `replay - --from -`
+  is refused. `cat examples/positions.csv | tmp/main replay - --from /dev/stdin` replays 0 edits, says
+  that nothing collided, and exits with 0.
+
+Also noticed: README.md doesn't list the exit code 101, which `replay --help` on a full disk gives too.
