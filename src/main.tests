@@ -917,3 +917,47 @@ test "replay --by prints the model's lists, and each one's causes and wrong orde
     }
   })
 }
+
+fn tie_warning(place: Str, below: Str, above: Str, above_line: Int) -> Text {
+  "room: {place}: {below} ties with {above} (line {above_line}). "
+    + "If the export rounded its positions, the order may be wrong\n"
+}
+
+test "convert warns of a tie, which rounding may have made" with scenarios {
+  with_tool(() => {
+    expect convert("id,position\nbread,1024.0\nmilk,1024.0\n", "") == CommandResult {
+      stdout: "id,key\nbread,h\nmilk,t\n",
+      stderr: "room: notes.csv:3: milk ties with bread (line 2). "
+        + "If the export rounded its positions, the order may be wrong\n",
+    }
+
+    expect convert("id,position\nbread,1024.0000000000005\nmilk,1024.0\n", "")
+      == CommandResult { stdout: "id,key\nmilk,h\nbread,t\n" }
+  })
+}
+
+test "replay warns of the topmost tie in the first list that has one" with scenarios {
+  export = """
+    id,notebook,position
+    milk,home,1024
+    memo,work,2048
+    bill,work,2048
+    plan,work,1024
+    tea,home,2048
+    call,work,1024
+    """
+  with_tool(() => {
+    expect replay_by_notebook(export, "add jam after milk\n") == CommandResult {
+      stdout: """
+        Replayed 1 edit, leaving 7 notes in 2 lists.
+
+        Lists with a wrong order: 0 of 2.
+
+        Storage: the new keys take 7 bytes, where old positions take 56 bytes.
+          A key averages 1.0 bytes, and the longest has 1.
+
+        """,
+      stderr: tie_warning("notes.csv:7", "call", "plan", 5),
+    }
+  })
+}
