@@ -961,3 +961,38 @@ test "replay warns of the topmost tie in the first list that has one" with scena
     }
   })
 }
+
+// What a run that isn't refused should say of the export of these notes.
+fn warning_for(notes: [StoredNote], has_lists: Bool) -> Text {
+  for _, own in notes.group_by(note => if has_lists { note.list } else { ListName.home }) {
+    for rank in 0..=4 {
+      if own.filter(note => note.position.rank == rank) is [above, below, ..] {
+        return tie_warning("notes.csv:{below.id + 2}", "{below.id}", "{above.id}", above.id + 2)
+      }
+    }
+  }
+
+  ""
+}
+
+// Rounding can only change an order by making a tie, so no wrong order passes in silence.
+test "every command that reads an export warns just when two notes of a list tie" (
+  rows: List<(ListName, Spelling)>,
+  has_lists: Bool,
+) with scenarios {
+  notes = List.filled_by(rows.size, id => StoredNote {
+    id,
+    list: rows[id].0,
+    position: rows[id].1,
+    key: "",
+  })
+
+  by = if has_lists { "--by notebook" } else { "" }
+  with_tool(() => {
+    write_file("notes.csv", export_of(notes))
+    for command in ["convert", "convert --keep key", "replay - --from", "replay - --keys --from"] {
+      result = run_command("{command} notes.csv {by}")
+      expect (result.exit_code, result.stderr) == (0, warning_for(notes, has_lists))
+    }
+  })
+}
