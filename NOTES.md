@@ -11,7 +11,8 @@
 1. There's always room: a new key sorts strictly between its two neighbors.
 2. Adding, moving or removing a note changes no other note's key or order.
 3. Every note is in exactly one list, and shows where I dropped it.
-4. Conversion keeps every note, in the order that I saw, including old ties.
+4. Conversion keeps every note, in the order that I saw, including old ties. A rounded export can
+   lose that order, so a tie within a list never passes without a warning.
 5. In each list, both versions show the same order until the old one produces a collision there.
 6. The note that's reported as wrongly ordered is its list's first one, and the old app really shows
    it in the wrong place.
@@ -30,6 +31,9 @@
   list), it has a second id or position column, it lacks the `--by` or `--keep` column or has it
   twice, or any of it isn't UTF-8. Its other columns are ignored, even if they share a name, and
   aren't copied to the output.
+- An export needn't end in a newline.
+- The warning about a tie comes before the output, so it's printed even if the output is lost. It's
+  about the export as it was read, whatever a session then does to those notes.
 - `--by id` and `--by position` are refused, even with no export. So is a `--keep` that names `id`,
   `position` or the `--by` column.
 - With `--keep`, a note keeps the key in its cell. Empty cells are filled from the top of each list

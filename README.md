@@ -30,6 +30,22 @@ rows, so export the oldest first. A file named `-` is standard input, here and i
     tea,q
     rice,w
 
+**Export every digit of the positions.** Crowded notes tie once their positions are rounded, and then
+convert in the order of their rows, which may not be the order that you saw. `sqlite3 -csv` rounds to
+15 digits, which can take just 47 drops below one note. This keeps every digit:
+
+    $ sqlite3 -csv -header notes.db "select id, printf('%!.20e', position) as position
+        from notes order by rowid" > notes.csv
+
+That writes a NULL as 0, so see that every note has a position. `quote(position) as position` keeps
+a NULL, but in SQLite 3.40 it gets the last digit wrong for about one position in 100,000.
+
+The file can't tell a rounded tie from a real one, so a tie changes neither the output nor the exit
+code. But unless they refuse the run, `convert` and `replay --from` warn on standard error of the
+topmost two notes that tie, in the first list that has a tie.
+
+    room: notes.csv:3: milk ties with bread (line 2). If the export rounded its positions, the order may be wrong
+
 ## Convert again, keeping stored keys
 Give `convert` the column where you stored the keys. A note with a key there keeps it, and one whose
 cell is empty gets a new one. Here jam was made after the first conversion.
@@ -137,13 +153,16 @@ list like any other. The exit code is 1 if any list showed a wrong order.
 ## What's proved
 The proofs start once the files have been read, and stop before anything is printed. Apart from
 making a key, they cover only calls that don't panic. *The old order* is by position, with ties in
-the order of the export's rows. That's what the user saw only if the export has the oldest first.
+the order of the export's rows. That's what the user saw only if the export has the oldest first and
+every digit.
 
 Making keys and converting:
 - For any two keys in order, and at either end, making a key succeeds and gives a valid key that
   sorts strictly between its neighbors.
 - No two notes that are read from an export share an id, and no edit makes two share one.
 - Conversion gives every note a key, and the keys sort in the old order.
+- If two notes of one list tie, a tie is found, and the two notes that are found really tie. Which
+  two they are, and printing the warning, are only tested.
 
 Converting with `--keep`:
 - Every note that has a key keeps it, and each list's keys sort in the old order.

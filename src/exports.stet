@@ -2,7 +2,7 @@
 import csv
 import ./board { Board }
 import ./keys { Key }
-import ./old_board { Kept, Row }
+import ./old_board { Row }
 
 pub data BadExport { line: Int, problem: Text }
 
@@ -50,16 +50,16 @@ fn read_rows(text: Str, list_column: Str?, key_column: Str?) -> List<Row> {
       position,
       list: if list_at is some(at) { reader.row[at] } else { "" },
       kept: if key_at is some(at) { read_kept(reader.row[at], line) } else { none },
+      line,
     })
   }
 
   rows
 }
 
-fn read_kept(cell: Str, line: Int) -> Kept? {
+fn read_kept(cell: Str, line: Int) -> Key? {
   if cell.is_empty() { return none }
-  key = Key.read(cell) else fail BadExport { line, problem: "the key {Key.misfit}" }
-  Kept { key, line }
+  Key.read(cell) else fail BadExport { line, problem: "the key {Key.misfit}" }
 }
 
 fn find_column(header: csv.Reader, name: Str, if_missing: Str) -> Size {

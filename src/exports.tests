@@ -1,6 +1,6 @@
 test "columns are found by name, and ids may be quoted" {
   expect read_positions("position,title,id\r\n 1.5,Milk,\"a,b\"\r\n-2e3,Eggs,c\r\n")
-    == [Row { id: "a,b", position: 1.5 }, Row { id: "c", position: -2000.0 }]
+    == [Row { id: "a,b", position: 1.5, line: 2 }, Row { id: "c", position: -2000.0, line: 3 }]
 }
 
 expect read_positions("id,position\n").is_empty()
@@ -24,7 +24,7 @@ test "a damaged export is refused with its line" {
 
 test "other columns are ignored even if they share a name" {
   expect read_positions("id,name,position,name\na,Milk,1,Shopping\n")
-    == [Row { id: "a", position: 1.0 }]
+    == [Row { id: "a", position: 1.0, line: 2 }]
 }
 
 type Column = id | position | title | note_id
@@ -44,7 +44,7 @@ test "an export is read just when it has one id and one position, whatever else 
   text = writer.take_text()
   if columns.count(column => column is :id) == 1
       and columns.count(column => column is :position) == 1 {
-    expect read_positions(text) == [Row { id: "a", position: 2.0 }]
+    expect read_positions(text) == [Row { id: "a", position: 2.0, line: 2 }]
   } else {
     expect read_positions(text) fails BadExport { line: 1, .. }
   }
@@ -52,7 +52,7 @@ test "an export is read just when it has one id and one position, whatever else 
 
 test "a key is read with its line, and an empty cell has none" {
   rows = read_positions("id,key,position\na,,1\n\nb,bn,2\nc,\"\",3\nd,\"z\",4", key_column: "key")
-  expect rows.map(row => row.kept.map(kept => "{kept.key} at {kept.line}") else "none")
+  expect rows.map(row => row.kept.map(key => "{key} at {row.line}") else "none")
     == ["none", "bn at 4", "none", "z at 6"]
 }
 
@@ -64,5 +64,6 @@ test "a cell that isn't exactly a key is refused, but only in the column that's 
     problem: "the key must be letters from a to z, and not end in a",
   }
 
-  expect read_positions(export) == [Row { id: "a", position: 1.0 }, Row { id: "b", position: 2.0 }]
+  expect read_positions(export)
+    == [Row { id: "a", position: 1.0, line: 2 }, Row { id: "b", position: 2.0, line: 3 }]
 }

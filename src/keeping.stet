@@ -1,15 +1,17 @@
 // Converts an export in which some notes already have keys.
 import ./board { Board, shows_same_order }
-import ./old_board { Kept, OldBoard, Row }
+import ./old_board { OldBoard, Row }
 
 // Two notes whose keys can't both be kept without changing the order that the user saw. That
 // happens when a note is dragged in the old app after its key was stored.
-pub data Clash { above: Text, above_kept: Kept, below: Text, below_kept: Kept }
+pub data Clash { above: Row, below: Row }
 
 pub Clash is Shown {
   fn text(self) -> Text {
-    "{@below} shows below {@above} (line {@above_kept.line}), "
-      + "but its key {@below_kept.key} doesn't sort after {@above_kept.key}. "
+    (some(above_key), some(below_key)) =
+      (@above.kept, @below.kept) else panic("only kept keys are out of order")
+    "{@below.id} shows below {@above.id} (line {@above.line}), "
+      + "but its key {below_key} doesn't sort after {above_key}. "
       + "Empty the key of the note that was moved"
   }
 }
@@ -21,8 +23,8 @@ pub spec fn keys_fit(rows: [Row]) -> Bool {
   every j in 0..rows.size {
     every i in 0..j {
       if rows[i].kept is some(older) and rows[j].kept is some(newer) {
-        older.key.letters != newer.key.letters
-          and (older.key.letters < newer.key.letters) == (rows[i].position <= rows[j].position)
+        older.letters != newer.letters
+          and (older.letters < newer.letters) == (rows[i].position <= rows[j].position)
       }
     }
   }
@@ -39,7 +41,7 @@ pub fn converted(rows: [Row]) -> Board {
   claim if succeeds {
     every row in rows {
       any note in result.notes {
-        note.id == row.id and (row.kept is none or row.kept?.key == note.key)
+        note.id == row.id and (row.kept is none or row.kept == note.key)
       }
     }
   }
@@ -49,15 +51,12 @@ pub fn converted(rows: [Row]) -> Board {
   }
 
   original = OldBoard.of(rows)
-  Board.keeping(original, original.notes.map(note => rows[note.serial].kept?.key)) catch pair {
-    fail clash(rows[original.notes[pair.above].serial], rows[original.notes[pair.below].serial])
+  Board.keeping(original, original.notes.map(note => rows[note.serial].kept)) catch pair {
+    fail Clash {
+      above: rows[original.notes[pair.above].serial],
+      below: rows[original.notes[pair.below].serial],
+    }
   }
-}
-
-fn clash(above: Row, below: Row) -> Clash {
-  (some(above_kept), some(below_kept)) =
-    (above.kept, below.kept) else panic("only kept keys are out of order")
-  Clash { above: above.id, above_kept, below: below.id, below_kept }
 }
 
 // The boards are by name, in the order that the lists began.
@@ -99,7 +98,7 @@ pub proof fn converting_again_changes_nothing(rows: [Row], first: Board, stored:
   require every at, row in stored {
     row.id == rows[at].id
       and identical(row.position, rows[at].position)
-      and any note in first.notes { note.id == row.id and row.kept?.key == note.key }
+      and any note in first.notes { note.id == row.id and row.kept == note.key }
   }
 
   claim keys_fit(stored)

@@ -12,12 +12,16 @@ test "a key stays with its note when the rows are sorted" {
 
 test "a note that was dragged past another clashes with it" {
   rows = rows_of(["A,,9,e", "B,,2,k", "C,,3,q", "D,,4,"])
-  expect converted(rows) fails Clash { above: "C", below: "A", .. }
+  expect converted(rows) fails Clash { above: Row { id: "C", .. }, below: Row { id: "A", .. }, .. }
 }
 
 test "in a tie, the older note's key has to sort first" {
   expect shown(converted(rows_of(["A,,0,e", "B,,-0,", "C,,0,w"]))) == "A=e B=n C=w"
-  expect converted(rows_of(["A,,0,w", "B,,-0,e"])) fails Clash { above: "A", below: "B", .. }
+  expect converted(rows_of(["A,,0,w", "B,,-0,e"])) fails Clash {
+    above: Row { id: "A", .. },
+    below: Row { id: "B", .. },
+    ..,
+  }
 }
 
 test "lists may use the same keys, but a note that brings one into a list clashes" {
@@ -25,8 +29,8 @@ test "lists may use the same keys, but a note that brings one into a list clashe
   expect boards.map((name, board) => "{name}: {shown(board)}")
     == ["work: P=h Q=q", "home: A=h", ": X=h Y=t"]
   expect converted_by_list(rows_of(["P,work,1,h", "A,home,1,h", "B,work,2,h"])) fails Clash {
-    above: "P",
-    below: "B",
+    above: Row { id: "P", .. },
+    below: Row { id: "B", .. },
     ..,
   }
 }

@@ -11,6 +11,7 @@ import ./old_board { OldBoard, Row }
 import ./replay { Replay }
 import ./report
 import ./sessions { Edit }
+import ./ties
 
 // Orders notes by text keys, in place of floating-point positions.
 data Options { command: Command }
@@ -46,6 +47,9 @@ Neighbors is cli.Cli { after as "--after KEY", before as "--before KEY" }
 Converting is cli.Cli { by as "--by COLUMN", keep as "--keep COLUMN" }
 Replaying is cli.Cli { from as "--from POSITIONS", by as "--by COLUMN" }
 
+// What a run prints if it isn't refused.
+data Answer { output: Text, exit_code: u8 = 0, warning: Text? = none }
+
 data Failure { exit_code: u8, message: Text }
 
 fn read_text(file: cli.FileOrDash) -> Text {
@@ -65,7 +69,13 @@ fn read_rows(file: cli.FileOrDash, by: Str?, keep: Str? = none) -> List<Row> {
   exports.read_positions(text, by, keep) catch e { fail bad_line(file, e.line, e.problem) }
 }
 
-fn read_old_board(file: cli.FileOrDash) -> OldBoard { OldBoard.of(read_rows(file, none)) }
+fn warning_about_ties(file: cli.FileOrDash, rows: [Row]) -> Text? {
+  tie = try ties.first(rows)
+  above = rows[tie.above]
+  below = rows[tie.below]
+  "{file.text()}:{below.line}: {below.id} ties with {above.id} (line {above.line}). "
+    + "If the export rounded its positions, the order may be wrong"
+}
 
 fn read_edits(file: cli.FileOrDash, has_lists: Bool) -> List<Edit> {
   text = read_text(file)
@@ -78,39 +88,64 @@ fn print(text: Str) {
   }
 }
 
-fn converted(positions: cli.FileOrDash, by: Str?) -> Text {
-  if by is none {
-    return exports.write_keys(Board.converted(read_old_board(positions)))
+// Prints one line on standard error, even if an id in it has several.
+fn say(message: Str) { Log.line("room: {system.unquoted_line(message)}") }
+
+fn run_convert(positions: cli.FileOrDash, options: Converting) -> Answer {
+  rows = read_rows(positions, options.by, options.keep)
+  warning = warning_about_ties(positions, rows)
+  output = if options.keep is none {
+    converted(rows, options.by)
+  } else {
+    converted_keeping(positions, rows, options.by)
   }
 
-  exports.write_keys_by_list(Lists.of(read_rows(positions, by)).replays, replay => replay.board)
+  Answer { output, warning }
 }
 
-fn converted_keeping(positions: cli.FileOrDash, by: Str?, keep: Str) -> Text {
-  rows = read_rows(positions, by, keep)
+fn converted(take rows: List<Row>, by: Str?) -> Text {
+  proved require rows.all_distinct(row => row.id)
+
+  if by is none {
+    original = OldBoard.of(rows)
+    drop(rows)  // This lowers the peak of memory by a third.
+    return exports.write_keys(Board.converted(original))
+  }
+
+  exports.write_keys_by_list(Lists.of(rows).replays, replay => replay.board)
+}
+
+fn converted_keeping(positions: cli.FileOrDash, rows: [Row], by: Str?) -> Text {
   {
     if by is none { return exports.write_keys(keeping.converted(rows)) }
     exports.write_keys_by_list(keeping.converted_by_list(rows), board => board)
   } catch clash {
-    fail bad_line(positions, clash.below_kept.line, "{clash}")
+    fail bad_line(positions, clash.below.line, "{clash}")
   }
 }
 
-// Returns 1 if the old version showed a wrong order.
-fn run_replay(session: cli.FileOrDash, options: Replaying) -> u8 {
+// The exit code is 1 if the old version showed a wrong order.
+fn run_replay(session: cli.FileOrDash, options: Replaying) -> Answer {
   if options.from is some(from) and from.path() is none and session.path() is none {
     fail Failure { exit_code: 2, message: "only one of the files can be standard input" }
   }
 
-  if options.by is none {
-    replay_one_list(session, options)
+  rows = if options.from is some(from) { read_rows(from, options.by) } else { [] }
+  warning = if options.from is some(from) { warning_about_ties(from, rows) } else { none }
+  answer = if options.by is none {
+    replay_one_list(session, rows, options)
   } else {
-    replay_by_list(session, options)
+    replay_by_list(session, rows, options)
   }
+
+  Answer { ..answer, warning }
 }
 
-fn replay_one_list(session: cli.FileOrDash, options: Replaying) -> u8 {
-  original = if options.from is some(from) { read_old_board(from) } else { OldBoard.of([]) }
+fn replay_one_list(session: cli.FileOrDash, take rows: List<Row>, options: Replaying) -> Answer {
+  proved require rows.all_distinct(row => row.id)
+
+  original = OldBoard.of(rows)
+  drop(rows)
   edits = read_edits(session, has_lists: false)
   row_count = original.notes.size
   var replay = Replay.new(original)
@@ -120,48 +155,50 @@ fn replay_one_list(session: cli.FileOrDash, options: Replaying) -> u8 {
     }
   }
 
-  print(
-    if options.keys { exports.write_keys(replay.board) } else { report.write(replay, edits.size) }
-  )
-  if replay.misplaced is none { 0 } else { 1 }
+  output = if options.keys {
+    exports.write_keys(replay.board)
+  } else {
+    report.write(replay, edits.size)
+  }
+
+  Answer { output, exit_code: if replay.misplaced is none { 0 } else { 1 } }
 }
 
-fn replay_by_list(session: cli.FileOrDash, options: Replaying) -> u8 {
-  var lists = Lists.of(if options.from is some(from) { read_rows(from, options.by) } else { [] })
+fn replay_by_list(session: cli.FileOrDash, take rows: List<Row>, options: Replaying) -> Answer {
+  proved require rows.all_distinct(row => row.id)
+
+  var lists = Lists.of(rows)
+  drop(rows)
   edits = read_edits(session, has_lists: true)
   for change in edits {
     lists.apply(change) catch refusal { fail bad_line(session, change.line, "{refusal}") }
   }
 
-  print(
-    if options.keys {
-      exports.write_keys_by_list(lists.replays, replay => replay.board)
-    } else {
-      report.write_by_list(lists, edits.size)
-    }
-  )
-  if lists.first_wrong() is none { 0 } else { 1 }
+  output = if options.keys {
+    exports.write_keys_by_list(lists.replays, replay => replay.board)
+  } else {
+    report.write_by_list(lists, edits.size)
+  }
+
+  Answer { output, exit_code: if lists.first_wrong() is none { 0 } else { 1 } }
 }
 
 fn run(command: Command) -> u8 {
-  match command {
-    :between(neighbors) => print("{keys.between(neighbors.after, neighbors.before)}\n")
-    :convert(positions, options) => print(
-      if options.keep is some(keep) {
-        converted_keeping(positions, options.by, keep)
-      } else {
-        converted(positions, options.by)
-      }
-    )
-    :replay(session, options) => return run_replay(session, options)
+  answer = match command {
+    :between(neighbors) => Answer { output: "{keys.between(neighbors.after, neighbors.before)}\n" }
+    :convert(positions, options) => run_convert(positions, options)
+    :replay(session, options) => run_replay(session, options)
   }
 
-  0
+  if answer.warning is some(warning) { say(warning) }
+  print(answer.output)
+  answer.exit_code
 }
 
 fn main() -> u8 {
   options = cli.read<Options>("room") catch e { return cli.report(e) }
   run(options.command) catch failure {
-    io.report(failure.exit_code, "room: {system.unquoted_line(failure.message)}")
+    say(failure.message)
+    failure.exit_code
   }
 }

@@ -39,8 +39,11 @@ test "convert keeps the order that the user saw, with ties in the order of their
     with scenarios {
   with_tool(() => {
     write_file("old.csv", "id,position\nzoo,2048\n\"milk, eggs\",1024\nbank,2048\n")
-    expect run_command("convert old.csv")
-      == CommandResult { stdout: "id,key\n\"milk, eggs\",f\nzoo,n\nbank,v\n" }
+    expect run_command("convert old.csv") == CommandResult {
+      stdout: "id,key\n\"milk, eggs\",f\nzoo,n\nbank,v\n",
+      stderr: tie_warning("old.csv:4", "bank", "zoo", 2),
+    }
+
     expect run_command("convert -", input: "id,position\n") == CommandResult { stdout: "id,key\n" }
   })
 }
@@ -110,6 +113,7 @@ test "convert --by prints each list in its own order" with scenarios {
         memo,Work,n
 
         """,
+      stderr: tie_warning("notes.csv:6", "milk", "tea", 3),
     }
 
     expect run_command("convert - --by notebook", input: "id,notebook,position\n")
@@ -143,8 +147,12 @@ test "each list converts to just the keys that it would get alone" (
       for line in output.lines()[1..] { expected.add(line.replace(",", ",{list.text},") + "\n") }
     }
 
+    warning = warning_for(
+      "-",
+      List.filled_by(rows.size, at => ("{-at}", Text(rows[at].0.text), F64(rows[at].1.rank))),
+    )
     expect run_command("convert - --by notebook", input: input)
-      == CommandResult { stdout: expected }
+      == CommandResult { stdout: expected, stderr: warning }
   })
 }
 
@@ -237,6 +245,7 @@ test "convert --keep works list by list" with scenarios {
         boots,trip,v
 
         """,
+      stderr: tie_warning("notes.csv:7", "jam", "milk", 2),
     }
 
     // Without --by they're one list, in which the keys repeat.
@@ -328,7 +337,7 @@ test "convert --keep agrees with a model, and gives the same again once its keys
       }
     }
 
-    expect result == CommandResult { stdout: expected }
+    expect result == CommandResult { stdout: expected, stderr: warning_for_notes(notes, has_lists) }
     expect convert(export_of(stored), options) == result
   })
 }
@@ -467,10 +476,14 @@ test "replay reports the first wrongly ordered note, and goes on with the keys" 
           A key averages 1.0 bytes, and the longest has 1.
 
         """,
+      stderr: tie_warning("old.csv:3", "brown bread", "milk", 2),
     }
 
-    expect run_command("replay session --from old.csv --keys")
-      == CommandResult { exit_code: 1, stdout: "id,key\nmilk,h\neggs,n\njam,q\nbrown bread,t\n" }
+    expect run_command("replay session --from old.csv --keys") == CommandResult {
+      exit_code: 1,
+      stdout: "id,key\nmilk,h\neggs,n\njam,q\nbrown bread,t\n",
+      stderr: tie_warning("old.csv:3", "brown bread", "milk", 2),
+    }
   })
 }
 
@@ -578,8 +591,9 @@ test "the command makes every edit, and reports the storage of the keys that it 
     for at in 1..rows.size { expect rows[at - 1][1] < rows[at][1] }
 
     result = replay_crowded(session, "")
+    warning = warning_for("old.csv", session.rows.map(row => (row.id, row.list, F64(row.position))))
     expect (result.exit_code, result.stderr)
-      == (if session.model.wrong_line is none { 0 } else { 1 }, "")
+      == (if session.model.wrong_line is none { 0 } else { 1 }, warning)
     expect result.stdout.starts_with(
       "Replayed {session.edits.size} edits, leaving {rows.size} note"
     )
@@ -767,6 +781,7 @@ test "each list that collided has its own collisions and verdict" with scenarios
           A key averages 1.0 bytes, and the longest has 1.
 
         """,
+      stderr: tie_warning("notes.csv:6", "call", "plan", 5),
     }
   })
 }
@@ -824,6 +839,7 @@ test "a note that leaves a stopped list is judged in its new one" with scenarios
           A key averages 1.0 bytes, and the longest has 1.
 
         """,
+      stderr: tie_warning("notes.csv:3", "b", "a", 2),
     }
   })
 }
@@ -962,17 +978,34 @@ test "replay warns of the topmost tie in the first list that has one" with scena
   })
 }
 
-// What a run that isn't refused should say of the export of these notes.
-fn warning_for(notes: [StoredNote], has_lists: Bool) -> Text {
-  for _, own in notes.group_by(note => if has_lists { note.list } else { ListName.home }) {
-    for rank in 0..=4 {
-      if own.filter(note => note.position.rank == rank) is [above, below, ..] {
-        return tie_warning("notes.csv:{below.id + 2}", "{below.id}", "{above.id}", above.id + 2)
+// What a run that isn't refused should say of an export whose rows have these ids, lists and
+// positions.
+fn warning_for(file: Str, rows: [(Text, Text, F64)]) -> Text {
+  for (_, list, _) in rows {
+    for (_, _, position) in rows.sorted_by(row => row.2) {
+      tied = List
+        .filled_by(rows.size, at => at)
+        .filter(at => rows[at].1 == list and rows[at].2 == position)
+      if tied is [above, below, ..] {
+        return tie_warning("{file}:{below + 2}", rows[below].0, rows[above].0, above + 2)
       }
     }
   }
 
   ""
+}
+
+fn warning_for_notes(notes: [StoredNote], has_lists: Bool) -> Text {
+  warning_for(
+    "notes.csv",
+    notes.map(
+      note => (
+        "{note.id}",
+        Text(if has_lists { note.list.text } else { "" }),
+        F64(note.position.rank),
+      )
+    ),
+  )
 }
 
 // Rounding can only change an order by making a tie, so no wrong order passes in silence.
@@ -992,7 +1025,28 @@ test "every command that reads an export warns just when two notes of a list tie
     write_file("notes.csv", export_of(notes))
     for command in ["convert", "convert --keep key", "replay - --from", "replay - --keys --from"] {
       result = run_command("{command} notes.csv {by}")
-      expect (result.exit_code, result.stderr) == (0, warning_for(notes, has_lists))
+      expect (result.exit_code, result.stderr) == (0, warning_for_notes(notes, has_lists))
     }
+  })
+}
+
+test "a warning takes one line, and gives the lines at which the rows begin" with scenarios {
+  with_tool(() => {
+    expect convert("id,position\n\n\"brown\nbread\",0\nmilk,-0\n", "").stderr
+      == tie_warning("notes.csv:5", "milk", "brown\\x0abread", 3)
+  })
+}
+
+test "a tie is warned of if the output is lost, but not if the run is refused" with scenarios {
+  with_tool(() => {
+    expect convert("id,position\na,1\nb,1\nb,2\n", "")
+      == CommandResult { exit_code: 2, stderr: "room: notes.csv:4: there's already a note b\n" }
+    expect replay_by_notebook("id,notebook,position\na,,1\nb,,1\n", "remove c")
+      == CommandResult { exit_code: 2, stderr: "room: -:1: there's no note c\n" }
+
+    process = start_command("convert notes.csv")
+    process.close_output()
+    expect process.wait_for_exit(1m) == 3
+    expect process.stderr().starts_with(tie_warning("notes.csv:3", "b", "a", 2))
   })
 }

@@ -4,10 +4,13 @@ import ./old_app { OldApp, Position }
 import ./steps { Step, stepped }
 
 // A note as the old app exports it. `list` is empty if the lists aren't kept apart.
-pub data Row { id: Text, position: Position, list: Text = "", kept: Kept? = none }
-
-// A key that a note already has, and the export's line that gave it.
-pub data Kept { key: Key, line: Int }
+pub data Row {
+  id: Text,
+  position: Position,
+  list: Text = "",
+  kept: Key? = none,  // the key that it already has
+  line: Int = 0,      // counts from 1 in a file
+}
 
 // A note that was made later has a higher `serial`.
 pub data OldNote { id: Text, position: Position, serial: Int }
