@@ -1050,3 +1050,39 @@ test "a tie is warned of if the output is lost, but not if the run is refused" w
     expect process.stderr().starts_with(tie_warning("notes.csv:3", "b", "a", 2))
   })
 }
+
+fn key_to_empty(line: Int, id: Str, key: Str) -> Text {
+  "room: notes.csv:{line}: empty the key of {id}, since {key} doesn't fit its place\n"
+}
+
+test "convert --keep names just the last note once it's dragged to the top" with scenarios {
+  export = "id,position,key\nmilk,1024,e\nbread,2048,k\ntea,3072,q\nrice,0,w\n"
+  with_tool(() => {
+    expect convert(export, "--keep key") == CommandResult {
+      exit_code: 2,
+      stderr: "room: notes.csv:5: empty the key of rice, since w doesn't fit its place\n",
+    }
+  })
+}
+
+test "convert --keep names the keys to empty in all lists, and keeps the highest that it can"
+    with scenarios {
+  export = """
+    id,notebook,position,key
+    milk,home,2048,h
+    tea,home,1024,t
+    plan,work,3072,e
+    memo,work,3500,
+    call,work,4096,k
+    bill,work,1024,q
+    idea,work,2048,w
+    """
+  with_tool(() => {
+    expect convert(export, "--by notebook --keep key") == CommandResult {
+      exit_code: 2,
+      stderr: key_to_empty(2, "milk", "h")
+        + key_to_empty(4, "plan", "e")
+        + key_to_empty(6, "call", "k"),
+    }
+  })
+}
