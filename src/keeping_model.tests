@@ -23,3 +23,22 @@ fn plain_keys(count: Size) -> List<Text> {
     .lines()[1..]
     .map(line => Text(line.cut(',').1 else ""))
 }
+
+// The places of the cells that a refusal should name. This tries every choice that would convert.
+pub fn cells_to_empty(cells: [Text]) -> List<Int> {
+  var choices: List<List<Text>> = [[]]
+  for cell in cells {
+    choices = choices.flat_map(choice => {
+      var longer: List<List<Text>> = [choice + [Text("")]]
+      if cell != "" and choice.all(above => above < cell) { longer.push(choice + [cell]) }
+      longer
+    })
+  }
+
+  // Of two that are as small, the one that keeps the highest key on which they differ sorts first.
+  best = choices
+      .map(choice => choice.map(cell => cell == ""))
+      .min_by(is_empty => (is_empty.count(it_is => it_is), is_empty))
+    else panic("all can be emptied")
+  List.filled_by(cells.size, at => at).filter(at => best[at] and cells[at] != "")
+}

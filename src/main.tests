@@ -1086,3 +1086,49 @@ test "convert --keep names the keys to empty in all lists, and keeps the highest
     }
   })
 }
+
+// The notes that a refusal should name, list by list and from the top down.
+fn notes_to_empty(notes: [StoredNote]) -> List<StoredNote> {
+  notes.group_by(note => note.list).values().flat_map(own => {
+    shown = own.sorted_by(note => note.position.rank)
+    keeping_model.cells_to_empty(shown.map(note => note.key)).map(at => shown[at])
+  })
+}
+
+fn refusal_of(named: [StoredNote]) -> CommandResult {
+  lines = named.map(note => key_to_empty(note.id + 2, "{note.id}", note.key))
+  CommandResult { exit_code: 2, stderr: lines.join("") }
+}
+
+test "a refusal names the fewest keys, and emptying just those lets the export convert"
+    with scenarios {
+  has_lists = each(false, true)
+  var rng = random.new(each(0..60))
+
+  // With few keys, repeats are common, and so are several choices that are as small.
+  cells = ["", "b", "bab", "bb", "c", "n", "z"]
+  notes = List.filled_by(12, id => StoredNote {
+    id,
+    list: ListName.all[if has_lists { rng.below(3) } else { 0 }],
+    position: Spelling.all[rng.below(Spelling.all.size)],
+    key: cells[rng.below(cells.size)],
+  })
+
+  named = notes_to_empty(notes)
+  options = if has_lists { "--by notebook --keep key" } else { "--keep key" }
+  with_tool(() => {
+    if not named.is_empty() {
+      expect convert(export_of(notes), options) == refusal_of(named)
+    }
+
+    var emptied = copy notes
+    for note in named { emptied[note.id].key = "" }
+    expect convert(export_of(emptied), options).exit_code == 0
+
+    for note in named {
+      var all_but_one = copy emptied
+      all_but_one[note.id] = note
+      expect convert(export_of(all_but_one), options).exit_code == 2
+    }
+  })
+}
