@@ -1,11 +1,7 @@
 # Notes
 
 ## Open questions
-- What should `--keep` do with a note that was dragged in the old app after its key was stored? Its
-  key may no longer fit its place, or may repeat one in its new list, so keeping it would break rule
-  4. Today the export is refused until that note's cell is emptied, one clash at a time. `convert`
-  could instead replace as few keys as possible, but it would have to guess which note was dragged,
-  and could change the key of one that wasn't.
+None.
 
 ## Rules that must always hold
 1. There's always room: a new key sorts strictly between its two neighbors.
@@ -20,7 +16,9 @@
    changes nothing in a list that neither held its note nor receives it.
 8. If I store the keys that `convert` printed, change nothing else, and convert again with `--keep`,
    I get just the same output.
-9. Without `--keep`, stored keys make no difference to any answer.
+9. Without `--keep`, stored keys make no difference to any answer. So `replay` ignores them.
+10. `--keep` never replaces a stored key. If I empty just the keys that a refusal names, the export
+    converts, and emptying fewer wouldn't do.
 
 ## Other rules
 - The older note shows first in a tie. Age is counted across all lists, by the export's rows and
@@ -42,8 +40,8 @@
 - A `--keep` cell is read exactly, spaces included. One that's neither empty nor a key refuses the
   export, with its line.
 - Kept keys have to rise strictly in the order that I saw, in which the older note is first in a
-  tie. Otherwise the whole export is refused, at the line of the lower note of the first such pair,
-  in the first list that has one. Different lists may use the same keys.
+  tie. Otherwise the whole export is refused. Different lists may use the same keys. An export
+  that's also bad in another way is refused for that alone, and no key to empty is named.
 - Ids and lists' names are compared exactly, including case and spaces.
 - A moved note keeps its age for ties, even if it changes lists or passes through a stopped one. One
   that's removed and added again is new.

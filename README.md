@@ -72,9 +72,15 @@ cell that's neither empty nor exactly a key refuses the export. `replay` doesn't
 
 **If you drag a note in the old app, empty its key before you convert again.** Its stored key may no
 longer fit its place, or may repeat one in its new list. Keeping that key would change the order
-that you saw, so `convert` prints no keys, names the first two notes that clash, and exits with 2.
+that you saw, and `convert` never replaces one, so it prints no keys and exits with 2. It names the
+fewest notes whose keys you have to empty, list by list and from the top down.
 
-    room: notes.csv:2: milk shows below bread (line 3), but its key e doesn't sort after k. Empty the key of the note that was moved
+    room: notes.csv:5: empty the key of rice, since w doesn't fit its place
+
+**A named note needn't be the one that you dragged.** The export doesn't say which that was. Where
+several choices are as small, `convert` keeps the key of the highest note on which they differ. So if
+you drag a note up one place, it's the note that it passed that's named. Refusing a million shuffled
+keys takes about two seconds.
 
 ## Replay a session
 Each line of a session is `add NOTE SPOT`, `move NOTE SPOT` or `remove NOTE`, where SPOT is `first`,
@@ -168,6 +174,9 @@ Converting with `--keep`:
 - Every note that has a key keeps it, and each list's keys sort in the old order.
 - Valid keys are refused just when two in one list are the same, or sort against the old order. Then
   no list is converted.
+- Given a list's cells from the top down, the keys that are chosen to stay are unchanged and sort in
+  that order, and no choice that does so keeps more. Handing each list's cells over in the old order,
+  naming the other notes, and which of several equally small choices is taken are only tested.
 - A list with no key at all gets the keys that it would without `--keep`.
 - In any other list, each new key is what `between` gives for the key just above it and the next
   kept key below. That's proved of the step that fills the gaps. That `convert` hands on just those
@@ -211,8 +220,9 @@ Comparing the two versions, in each list and whatever position Rust returns:
 - With `--by`, the order of the lists, a note's age and old position when it changes lists, each
   list's collisions and their causes, and which list went wrong first. They're compared with a model
   of several lists. That other lists don't slow an edit is tested on a million notes.
-- With `--keep`, reading the cells, the order of the lists, and which two notes a refusal names. The
-  whole output is compared with a model that runs `between`, and with a second conversion.
+- With `--keep`, reading the cells, the order of the lists, and the lines of a refusal. The whole
+  output is compared with a model that runs `between`, and with a second conversion. A refusal is
+  compared with a model that tries every choice, and its advice is followed.
 - That stored keys make no difference without `--keep`.
 - The sizes of keys, and the storage figures, which are compared with the keys that `--keys` prints.
 - That the command hands every edit of a session to the replay, in order.

@@ -1,20 +1,7 @@
 // Converts an export in which some notes already have keys.
 import ./board { Board, shows_same_order }
+import ./fitting
 import ./old_board { OldBoard, Row }
-
-// Two notes whose keys can't both be kept without changing the order that the user saw. That
-// happens when a note is dragged in the old app after its key was stored.
-pub data Clash { above: Row, below: Row }
-
-pub Clash is Shown {
-  fn text(self) -> Text {
-    (some(above_key), some(below_key)) =
-      (@above.kept, @below.kept) else panic("only kept keys are out of order")
-    "{@below.id} shows below {@above.id} (line {@above.line}), "
-      + "but its key {below_key} doesn't sort after {above_key}. "
-      + "Empty the key of the note that was moved"
-  }
-}
 
 // Whether the kept keys sort as the user saw their notes: by position, and then by row.
 pub spec fn keys_fit(rows: [Row]) -> Bool {
@@ -51,12 +38,7 @@ pub fn converted(rows: [Row]) -> Board {
   }
 
   original = OldBoard.of(rows)
-  Board.keeping(original, original.notes.map(note => rows[note.serial].kept)) catch pair {
-    fail Clash {
-      above: rows[original.notes[pair.above].serial],
-      below: rows[original.notes[pair.below].serial],
-    }
-  }
+  Board.keeping(original, original.notes.map(note => rows[note.serial].kept))
 }
 
 // The boards are by name, in the order that the lists began.
@@ -88,6 +70,22 @@ pub fn converted_by_list(rows: [Row]) -> Map<Text, Board> {
   }
 
   boards
+}
+
+// The fewest notes whose keys have to be emptied before the rows convert, list by list and from the
+// top down. A key stops fitting when a note is dragged in the old app after the keys were stored.
+pub fn misfits(rows: [Row]) -> List<Row> {
+  var found = List<Row>()
+  for _, own_rows in rows.group_by(row => row.list) {
+    shown = OldBoard.of(own_rows).notes
+    left = fitting.most_that_fit(shown.map(note => own_rows[note.serial].kept))
+    for at, note in shown {
+      row = own_rows[note.serial]
+      if row.kept is not none and left[at] is none { found.push(row) }
+    }
+  }
+
+  found
 }
 
 // Storing the keys that a conversion gave, with `--keep` or without, and converting again gives the

@@ -175,8 +175,8 @@ pub fn spread(count: Size) -> List<Key> {
   keys
 }
 
-// The places of two kept keys, where the one above doesn't sort before the one below.
-pub data OutOfOrder { above: Size, below: Size }
+// A kept key doesn't sort after one above it.
+pub data OutOfOrder {}
 
 pub spec fn rises(kept: [Key?]) -> Bool {
   every j in 0..kept.size {
@@ -248,7 +248,7 @@ pub fn filled(kept: [Key?]) -> List<Key> {
     invariant fills_gaps(keys, kept)
 
     key = cell else continue
-    if not in_order(keys.last(), key) { fail OutOfOrder { above: keys.size - 1, below: at } }
+    if not in_order(keys.last(), key) { fail OutOfOrder {} }
     while keys.size < at {
       invariant fills_gaps(keys, kept)
 

@@ -50,18 +50,18 @@ Replaying is cli.Cli { from as "--from POSITIONS", by as "--by COLUMN" }
 // What a run prints if it isn't refused.
 data Answer { output: Text, exit_code: u8 = 0, warning: Text? = none }
 
-data Failure { exit_code: u8, message: Text }
+data Failure { exit_code: u8, lines: List<Text> }
 
 fn read_text(file: cli.FileOrDash) -> Text {
   bytes = io.reader_or_stdin(file.path()).read_all() catch e {
-    fail Failure { exit_code: 2, message: "{e.unquoted()}" }
+    fail Failure { exit_code: 2, lines: ["{e.unquoted()}"] }
   }
 
-  bytes.into_text() else fail Failure { exit_code: 2, message: "{file.text()}: it isn't UTF-8" }
+  bytes.into_text() else fail Failure { exit_code: 2, lines: ["{file.text()}: it isn't UTF-8"] }
 }
 
 fn bad_line(file: cli.FileOrDash, line: Int, problem: Str) -> Failure {
-  Failure { exit_code: 2, message: "{file.text()}:{line}: {problem}" }
+  Failure { exit_code: 2, lines: ["{file.text()}:{line}: {problem}"] }
 }
 
 fn read_rows(file: cli.FileOrDash, by: Str?, keep: Str? = none) -> List<Row> {
@@ -84,7 +84,7 @@ fn read_edits(file: cli.FileOrDash, has_lists: Bool) -> List<Edit> {
 
 fn print(text: Str) {
   io.write_stdout(text) catch e {
-    fail Failure { exit_code: 3, message: "the output is incomplete: {e}" }
+    fail Failure { exit_code: 3, lines: ["the output is incomplete: {e}"] }
   }
 }
 
@@ -119,15 +119,20 @@ fn converted_keeping(positions: cli.FileOrDash, rows: [Row], by: Str?) -> Text {
   {
     if by is none { return exports.write_keys(keeping.converted(rows)) }
     exports.write_keys_by_list(keeping.converted_by_list(rows), board => board)
-  } catch clash {
-    fail bad_line(positions, clash.below.line, "{clash}")
+  } catch keys.OutOfOrder(_) {
+    fail Failure { exit_code: 2, lines: keeping.misfits(rows).map(row => advice(positions, row)) }
   }
+}
+
+fn advice(file: cli.FileOrDash, misfit: Row) -> Text {
+  key = misfit.kept else panic("a misfit has a key")
+  "{file.text()}:{misfit.line}: empty the key of {misfit.id}, since {key} doesn't fit its place"
 }
 
 // The exit code is 1 if the old version showed a wrong order.
 fn run_replay(session: cli.FileOrDash, options: Replaying) -> Answer {
   if options.from is some(from) and from.path() is none and session.path() is none {
-    fail Failure { exit_code: 2, message: "only one of the files can be standard input" }
+    fail Failure { exit_code: 2, lines: ["only one of the files can be standard input"] }
   }
 
   rows = if options.from is some(from) { read_rows(from, options.by) } else { [] }
@@ -198,7 +203,7 @@ fn run(command: Command) -> u8 {
 fn main() -> u8 {
   options = cli.read<Options>("room") catch e { return cli.report(e) }
   run(options.command) catch failure {
-    say(failure.message)
+    for line in failure.lines { say(line) }
     failure.exit_code
   }
 }

@@ -249,17 +249,17 @@ test "convert --keep works list by list" with scenarios {
     }
 
     // Without --by they're one list, in which the keys repeat.
-    expect is_refused(convert(export, "--keep key"), ":3: plan shows below milk (line 2)")
+    expect convert(export, "--keep key") == CommandResult {
+      exit_code: 2,
+      stderr: key_to_empty(3, "plan", "h") + key_to_empty(5, "call", "t"),
+    }
   })
 }
 
-test "convert --keep names both notes whose keys contradict their order" with scenarios {
+test "convert --keep needs just one key emptied when two notes change places" with scenarios {
   with_tool(() => {
-    expect convert(groceries.replace("milk,1024", "milk,2800"), "--keep key") == CommandResult {
-      exit_code: 2,
-      stderr: "room: notes.csv:2: milk shows below bread (line 3), "
-        + "but its key e doesn't sort after k. Empty the key of the note that was moved\n",
-    }
+    expect convert(groceries.replace("milk,1024", "milk,2800"), "--keep key")
+      == CommandResult { exit_code: 2, stderr: key_to_empty(2, "milk", "e") }
 
     expect convert(groceries.replace("milk,1024,e", "milk,2800,"), "--keep key")
       == CommandResult { stdout: "id,key\nbread,k\njam,n\nmilk,o\ntea,q\nrice,w\n" }
@@ -327,7 +327,7 @@ test "convert --keep agrees with a model, and gives the same again once its keys
     for list, own in notes.group_by(note => note.list) {
       shown = own.sorted_by(note => note.position.rank)
       keys = keeping_model.keys_for(shown.map(note => note.key)) else {
-        expect is_refused(result, "doesn't sort after")
+        expect result == refusal_of(notes_to_empty(notes))
         return
       }
 
@@ -1129,6 +1129,15 @@ test "a refusal names the fewest keys, and emptying just those lets the export c
       var all_but_one = copy emptied
       all_but_one[note.id] = note
       expect convert(export_of(all_but_one), options).exit_code == 2
+    }
+  })
+}
+
+test "an export that's bad in another way is refused for that alone" with scenarios {
+  with_tool(() => {
+    expect convert("id,position,key\na,1,w\nb,2,e\nc,3,N\n", "--keep key") == CommandResult {
+      exit_code: 2,
+      stderr: "room: notes.csv:4: the key must be letters from a to z, and not end in a\n",
     }
   })
 }
