@@ -174,9 +174,9 @@ Converting with `--keep`:
 - Every note that has a key keeps it, and each list's keys sort in the old order.
 - Valid keys are refused just when two in one list are the same, or sort against the old order. Then
   no list is converted.
-- Given a list's cells from the top down, the keys that are chosen to stay are unchanged and sort in
-  that order, and no choice that does so keeps more. Handing each list's cells over in the old order,
-  naming the other notes, and which of several equally small choices is taken are only tested.
+- If the keys that are picked for a refusal are emptied, their list converts, and no smaller choice
+  would do. That's proved of one list. That the refusal names just those notes, for every list, and
+  which of several equally small choices it takes, are only tested.
 - A list with no key at all gets the keys that it would without `--keep`.
 - In any other list, each new key is what `between` gives for the key just above it and the next
   kept key below. That's proved of the step that fills the gaps. That `convert` hands on just those

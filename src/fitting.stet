@@ -1,8 +1,10 @@
 // Chooses the most stored keys that a list can keep. That's a longest increasing subsequence.
 import ./keys { Key, in_order, rises }
 
+pub spec fn key_count(cells: [Key?]) -> Int { cells.count(cell => cell is not none) }
+
 // Whether emptying some of `stored` gives `left`, and that converts.
-spec fn is_choice(left: [Key?], stored: [Key?]) -> Bool {
+pub spec fn is_choice(left: [Key?], stored: [Key?]) -> Bool {
   left.size == stored.size
     and (every at, cell in left { cell is none or cell == stored[at] })
     and rises(left)
@@ -13,18 +15,15 @@ spec fn is_choice(left: [Key?], stored: [Key?]) -> Bool {
 pub fn most_that_fit(stored: [Key?]) -> List<Key?> {
   claim is_choice(result, stored)
   claim every other: [Key?] {
-    if is_choice(other, stored) {
-      other.count(cell => cell is not none) <= result.count(cell => cell is not none)
-    }
+    if is_choice(other, stored) { key_count(other) <= key_count(result) }
   }
 
   lengths = chain_lengths(stored)
   longest = lengths.max() else 0
   var left = List<Key?>(), wanted = longest
-  spec var last = -1
   for at, cell in stored {
     invariant left.size == at and is_choice(left, stored[..at])
-    invariant left.count(cell => cell is not none) + wanted == longest and wanted >= 0
+    invariant key_count(left) + wanted == longest and wanted >= 0
     invariant wanted == 0 or any below in at..stored.size {
       lengths[below] == wanted and every above in left { in_order(above, stored[below]) }
     }
@@ -39,7 +38,7 @@ pub fn most_that_fit(stored: [Key?]) -> List<Key?> {
   }
 
   prove every other: [Key?] {
-    if is_choice(other, stored) { other.count(cell => cell is not none) <= longest }
+    if is_choice(other, stored) { key_count(other) <= longest }
   } by {
     no_choice_is_longer(other, stored, lengths, 0)
   }
@@ -99,7 +98,7 @@ fn chain_lengths(stored: [Key?]) -> List<Int> {
 proof fn no_choice_is_longer(other: [Key?], stored: [Key?], lengths: [Int], from: Int) {
   require is_choice(other, stored), are_chain_lengths(lengths, stored, 0), 0 <= from <= stored.size
 
-  spec count = other[from..].count(cell => cell is not none)
+  spec count = key_count(other[from..])
   claim count == 0 or any at in from..stored.size { other[at] is not none and lengths[at] >= count }
 
   decreases stored.size - from

@@ -1,6 +1,7 @@
 // Converts an export in which some notes already have keys.
 import ./board { Board, shows_same_order }
 import ./fitting
+import ./keys { Key }
 import ./old_board { OldBoard, Row }
 
 // Whether the kept keys sort as the user saw their notes: by position, and then by row.
@@ -77,15 +78,63 @@ pub fn converted_by_list(rows: [Row]) -> Map<Text, Board> {
 pub fn misfits(rows: [Row]) -> List<Row> {
   var found = List<Row>()
   for _, own_rows in rows.group_by(row => row.list) {
-    shown = OldBoard.of(own_rows).notes
-    left = fitting.most_that_fit(shown.map(note => own_rows[note.serial].kept))
-    for at, note in shown {
-      row = own_rows[note.serial]
-      if row.kept is not none and left[at] is none { found.push(row) }
-    }
+    for at in misfits_of_list(own_rows) { found.push(own_rows[at]) }
   }
 
   found
+}
+
+spec fn emptied(rows: [Row], named: [Int]) -> [Row] {
+  range_list(0, rows.size)
+    .map(at => Row { ..rows[at], kept: if named.has(at) { none } else { rows[at].kept } })
+}
+
+// Returns the indexes of the rows, which are one list's.
+fn misfits_of_list(rows: [Row]) -> List<Int> {
+  // Emptying just these keys lets the list convert, and emptying fewer wouldn't do.
+  claim keys_fit(emptied(rows, result))
+  claim every other: [Int] {
+    if keys_fit(emptied(rows, other)) { other.size >= result.size }
+  }
+
+  shown = OldBoard.of(rows).notes.map(note => note.serial)
+  stored = shown.map(at => rows[at].kept)
+  left = fitting.most_that_fit(stored)
+  var found = List<Int>()
+  for place, at in shown {
+    invariant every above in 0..place {
+      left[above] is not none or stored[above] is none or found.has(shown[above])
+    }
+
+    invariant found.size + fitting.key_count(left[..place]) == fitting.key_count(stored[..place])
+
+    if stored[place] is not none and left[place] is none { found.push(at) }
+  }
+
+  prove every other: [Int] {
+    if keys_fit(emptied(rows, other)) { other.size >= found.size }
+  } by {
+    spec cells = shown.map(at => emptied(rows, other)[at].kept)
+    prove if keys_fit(emptied(rows, other)) { fitting.is_choice(cells, stored) }
+    each_name_empties_one_key(shown, stored, cells, other)
+  }
+
+  found
+}
+
+proof fn each_name_empties_one_key(shown: [Int], stored: [Key?], cells: [Key?], named: [Int]) {
+  require shown.all_distinct(at => at), stored.size == shown.size, cells.size == shown.size
+  require every place, at in shown { named.has(at) or cells[place] == stored[place] }
+  claim fitting.key_count(stored) <= fitting.key_count(cells) + named.size
+  decreases named.size
+
+  if named.is_empty() {
+    prove cells == stored
+  } else if shown.find(named[0]) is some(place) {
+    each_name_empties_one_key(shown, stored, cells.with_item_at(place, stored[place]), named[1..])
+  } else {
+    each_name_empties_one_key(shown, stored, cells, named[1..])
+  }
 }
 
 // Storing the keys that a conversion gave, with `--keep` or without, and converting again gives the
