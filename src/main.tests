@@ -1141,3 +1141,21 @@ test "an export that's bad in another way is refused for that alone" with scenar
     }
   })
 }
+
+test "a session whose comment hides an edit behind a lone CR is refused" with scenarios {
+  with_tool(() => {
+    write_file("session.txt", "add milk first\n# Monday\radd tea first\n")
+    expect run_command("replay session.txt") == CommandResult {
+      exit_code: 2,
+      stderr: "room: session.txt:2: a CR isn't followed by an LF\n",
+    }
+  })
+}
+
+test "a session may have CRLF, and a CR inside a quoted word" with scenarios {
+  with_tool(() => {
+    write_file("session.txt", "# Monday\r\nadd milk first\r\nadd \"green\rtea\" last\r\n")
+    expect run_command("replay session.txt --keys")
+      == CommandResult { stdout: "id,key\nmilk,n\n\"green\rtea\",t\n" }
+  })
+}
