@@ -66,3 +66,63 @@ test "an edit reads back as it's printed" {
 test "any text is read or refused" (text: Text) {
   _ = parse(text, has_lists: each(false, true)) catch _ { return }
 }
+
+table Written      | text: Str                 | id: Str? {
+  blank            | ""                        | none
+  comment          | "# Monday"                | none
+  quoted_comment   | "# it's \"Monday"         | none
+  plain            | "add a first"             | "a"
+  commented        | "remove b # isn't needed" | "b"
+  double_quoted_cr | "remove \"c\rd\""         | "c\rd"
+  single_quoted_cr | "remove e'\r#\r'"         | "e\r#\r"
+}
+
+table Ending | text: Str | has_lone_cr: Bool {
+  lf         | "\n"      | false
+  crlf       | "\r\n"    | false
+  cr         | "\r"      | true
+  cr_crlf    | "\r\r\n"  | true
+}
+
+test "a line end never hides an edit" (lines: List<(Written, Ending)>, last: Written) {
+  session = lines.map(((line, ending)) => "{line.text}{ending.text}").join("") + last.text
+
+  // A CR before a blank line's LF makes a CRLF.
+  lone = List
+    .filled_by(lines.size, at => at)
+    .first_where(
+      at => lines[at].1.has_lone_cr
+        and (lines[at].1 is not :cr or lines.get(at + 1) != (:blank, :lf))
+    )
+  if lone is some(at) {
+    line = 1 + lines[..at].count(((_, ending)) => ending is not :cr)
+    expect parse(session) fails BadEdit { line, problem: "a CR isn't followed by an LF" }
+  } else {
+    written = lines.map(((line, _)) => line) + [last]
+    expect parse(session).map(change => change.id)
+      == written.filter_map(line => line.id.map(id => Text(id)))
+  }
+}
+
+// A quote is open at a CR just if the line can't be split when it's cut off there.
+test "a CR is allowed just where a quote is open" {
+  var words: List<Text> = [""]
+  for _ in 0..5 {
+    words = [""] + words.flat_map(
+      word => ["\r", "'", "\"", "\\", "$'", " #", "r"].map(piece => "{word}{piece}")
+    )
+  }
+
+  for word in words {
+    line = "remove a{word}"
+    split = shlex.split(line, skip_comments: true) else continue
+    is_lone = List
+      .filled_by(line.size, at => at)
+      .any(at => line[at] == '\r' and shlex.split(line[..at + 1], skip_comments: true) is not none)
+    if is_lone {
+      expect parse(line) fails BadEdit { line: 1, problem: "a CR isn't followed by an LF" }
+    } else {
+      expect parse(line).map(change => change.id) == split[1..]
+    }
+  }
+}
