@@ -19,6 +19,7 @@ None.
 9. Without `--keep`, stored keys make no difference to any answer. So `replay` ignores them.
 10. `--keep` never replaces a stored key. If I empty just the keys that a refusal names, the export
     converts, and emptying fewer wouldn't do.
+11. A line end never hides an edit from a replay.
 
 ## Other rules
 - The older note shows first in a tie. Age is counted across all lists, by the export's rows and
@@ -62,3 +63,5 @@ None.
   `1,200 of 50,000`. A list's name is quoted wherever it's shown, so the empty one is `''`.
 - Notes in other lists don't slow an edit.
 - A bad line anywhere in a session refuses the whole session, and no report is printed.
+- A CR after a backslash isn't inside quotes, so it refuses a session too. Quotes in a comment quote
+  nothing. Only LF and CRLF end a line, so a form feed or U+2028 doesn't end a comment.

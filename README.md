@@ -87,6 +87,9 @@ Each line of a session is `add NOTE SPOT`, `move NOTE SPOT` or `remove NOTE`, wh
 `last`, `after NOTE` or `before NOTE`. Quotes and `#` comments work as in a shell. Without `--from`,
 the list starts empty. `--keys` prints the final keys in place of the report.
 
+Lines end in LF or CRLF, and the last needn't end at all. Any other CR refuses the session, even in a
+comment, unless it's inside quotes in a word. The message counts lines by their LFs.
+
     $ tmp/main replay examples/session.txt --from examples/positions.csv
     Replayed 5 edits, leaving 5 notes.
 
@@ -225,5 +228,7 @@ Comparing the two versions, in each list and whatever position Rust returns:
   compared with a model that tries every choice, and its advice is followed.
 - That stored keys make no difference without `--keep`.
 - The sizes of keys, and the storage figures, which are compared with the keys that `--keys` prints.
+- That a line end hides no edit. It's tried on generated sessions, and on every short mix of CRs,
+  quotes, backslashes and comments.
 - That the command hands every edit of a session to the replay, in order.
 - Reading CSV and sessions, the command line, exit codes, and all that's printed.

@@ -36,6 +36,10 @@ pub fn parse(text: Str, has_lists: Bool = false) -> List<Edit> {
     line = index + 1
     var words = shlex.split(written, skip_comments: true)
       else fail BadEdit { line, problem: "a quote is left open, or a backslash ends the line" }
+    if has_unquoted_cr(written) {
+      fail BadEdit { line, problem: "a CR isn't followed by an LF" }
+    }
+
     if words.is_empty() { continue }
     var list: Text? = none
     if has_lists and words is [_, _, "first" | "last", "in", _] {
@@ -49,6 +53,18 @@ pub fn parse(text: Str, has_lists: Bool = false) -> List<Edit> {
   }
 
   edits
+}
+
+// A CR that's doubled gives its word one more only inside quotes. Anywhere else it's a space or in
+// a comment, since a backslash escapes just the first. So this needs no second reader of quotes.
+fn has_unquoted_cr(line: Str) -> Bool {
+  line.has('\r')
+    and crs_in_words(line.replace("\r", "\r\r")) - crs_in_words(line) != line.count("\r")
+}
+
+fn crs_in_words(line: Str) -> Int {
+  words = shlex.split(line, skip_comments: true) else panic("doubling a CR opens no quote")
+  words.sum(word => word.count("\r"))
 }
 
 fn parse_action(words: [Text]) -> Action? {
