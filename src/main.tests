@@ -1159,3 +1159,13 @@ test "a session may have CRLF, and a CR inside a quoted word" with scenarios {
       == CommandResult { stdout: "id,key\nmilk,n\n\"green\rtea\",t\n" }
   })
 }
+
+test "a piped export can't be the session too, under another name" with scenarios {
+  files = each("- --from /dev/stdin", "/dev/stdin --from -")
+  with_tool(() => {
+    expect run_command("replay {files}", input: "id,position\nmilk,1024\n") == CommandResult {
+      exit_code: 2,
+      stderr: "room: only one of the files can be standard input\n",
+    }
+  })
+}
