@@ -114,6 +114,10 @@ A *collision* is an old position that isn't strictly between its neighbors'. The
 if the note then shows in the wrong place. The old version stops at its first wrong order, and the
 keys go on to the end of the session.
 
+Only one of the two files can be standard input, so any two of `-`, `/dev/stdin` and `/dev/fd/0` are
+refused. Other names for it, such as `/proc/self/fd/0` or a link, aren't recognized. With one of
+those, the export can use up the input, and leave the session empty.
+
 The exit code is 1 if the old version showed a wrong order, 2 for bad input, 3 if output was lost,
 and otherwise 0.
 

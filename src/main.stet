@@ -129,9 +129,11 @@ fn advice(file: cli.FileOrDash, misfit: Row) -> Text {
   "{file.text()}:{misfit.line}: empty the key of {misfit.id}, since {key} doesn't fit its place"
 }
 
+fn is_stdin(file: cli.FileOrDash) -> Bool { file.text() is "-" | "/dev/stdin" | "/dev/fd/0" }
+
 // The exit code is 1 if the old version showed a wrong order.
 fn run_replay(session: cli.FileOrDash, options: Replaying) -> Answer {
-  if options.from is some(from) and from.path() is none and session.path() is none {
+  if options.from is some(from) and is_stdin(from) and is_stdin(session) {
     fail Failure { exit_code: 2, lines: ["only one of the files can be standard input"] }
   }
 
