@@ -114,3 +114,25 @@ test "a list with no kept key is spread evenly" {
 test "kept keys that fall or repeat are refused" {
   expect text_filled(each("b q k", "- k k", "q - - k b", "k - - k -")) fails OutOfOrder {}
 }
+
+// The size of each key that's made by drops into one gap, or at an end. A `v` leaves the next drop
+// below the new note, and a `^` leaves it above.
+fn sizes_made(previous: Str, next: Str, turns: Str) -> List<Int> {
+  var low = Key.read(previous), high = Key.read(next), sizes = List<Int>()
+  for turn in turns.bytes {
+    made = between(low, high)
+    sizes.push(made.letters.size)
+    if turn == 'v' { low = made } else { high = made }
+  }
+
+  sizes
+}
+
+test "two drops below twelve z's add under 10 letters" {
+  expect sizes_made("zzzzzzzzzzzz", "", "vv")[1] < 12 + 10
+}
+
+test "after a long row, turning after every second drop adds at most a letter for each" {
+  sizes = sizes_made("n", "", "^".repeat(321) + "vv^^".repeat(250))
+  expect sizes[1320] <= sizes[320] + 1000
+}
