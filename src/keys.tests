@@ -1,3 +1,5 @@
+import random
+
 fn key(text: Str) -> Key { Key.read(text) else panic("that's a key") }
 
 // An empty text stands for no neighbor.
@@ -135,4 +137,70 @@ test "two drops below twelve z's add under 10 letters" {
 test "after a long row, turning after every second drop adds at most a letter for each" {
   sizes = sizes_made("n", "", "^".repeat(321) + "vv^^".repeat(250))
   expect sizes[1320] <= sizes[320] + 1000
+}
+
+// The most a's, or z's, that either key has in a row.
+fn longest_run(previous: Str, next: Str) -> Int {
+  both = "{previous} {next}"
+  var run = 0
+  while both.contains("a".repeat(run + 1)) or both.contains("z".repeat(run + 1)) { run += 1 }
+  run
+}
+
+// README.md's limits on the letters that some drops add to the longer of their first neighbors.
+type Pattern = in_a_row | zigzag | turning_every_second
+
+table Pattern.turns(self) -> List<Text> {
+  :in_a_row             => ["vvvv", "^^^^"]
+  :zigzag               => ["v^v^", "^v^v"]
+  :turning_every_second => ["vv^^", "v^^v", "^^vv", "^vv^"]
+}
+
+fn Pattern.most_added(self, run: Int, drops: Int) -> Int {
+  if drops == 1 { return max(run, 1) }
+  match self {
+    :in_a_row => max(2 * run + 2, 8)
+    :zigzag => run + 3 + drops / 4
+    :turning_every_second => (run + 2) * (drops + 1) / 2
+  }
+}
+
+fn expect_promised_sizes(previous: Str, next: Str, pattern: Pattern, drops: Int) {
+  run = longest_run(previous, next)
+  for turns in pattern.turns() {
+    for at, size in sizes_made(previous, next, turns.repeat(drops / 4)) {
+      expect size - max(previous.size, next.size) <= pattern.most_added(run, at + 1)
+    }
+  }
+}
+
+// Long runs, beside the letters that carry and borrow.
+fn drawn_letters(edit rng: random.Rng) -> Text {
+  List
+    .filled_by(rng.below(4), _ => match rng.below(4) {
+      0 => "a".repeat(1 + rng.below(8))
+      1 => "z".repeat(1 + rng.below(8))
+      else => Text(["b", "c", "n", "y"][rng.below(4)])
+    })
+    .join("")
+}
+
+test "keys grow no faster than promised, between any neighbors" (seed: u64) {
+  var rng = random.new(seed)
+  for _ in 0..20 {
+    shared = drawn_letters(edit rng)
+    ends = List.filled_by(2, _ => "{shared}{drawn_letters(edit rng)}").sorted()
+    [previous, next] =
+      ends.map(text => if Key.read(text) is none { Text("") } else { text }) else continue
+    for pattern in Pattern.all {
+      expect_promised_sizes(previous, if next == previous { "" } else { next }, pattern, 40)
+    }
+  }
+}
+
+test "100,000 drops in a row add no more than promised" {
+  set_time_limit(120s)
+  (previous, next) =
+    each(("", ""), ("n", ""), ("", "aaab"), ("yzzzc", ""), ("b", "baaac"), ("bzzzzzzn", "c"))
+  expect_promised_sizes(previous, next, :in_a_row, 100_000)
 }
