@@ -50,7 +50,8 @@ None.
   its new neighbors. `in LIST` with the note's own list is an ordinary move.
 - A note that's dropped where it already is still gets a new position and key.
 - A tie among the starting positions isn't a collision, but a drop into it is. So is a step that a
-  huge position swallows, and a midpoint that overflows.
+  huge position swallows, and a midpoint that overflows. A swallowed step is never listed as a later
+  collision's cause.
 - A collision's causes are the chain of edits that left its gap, each splitting a narrower gap than
   the one before. An edit whose narrowing was later undone isn't listed. That goes by the gap's
   size: once it's as wide again as the gap that the edit split, the edit is left out. So an edit can

@@ -15,9 +15,23 @@ Leave out `--after` for the top of the list, and `--before` for the bottom.
     bn
 
 A key is letters from a to z, and never ends in a. Sort keys by their bytes, and not by a language's
-rules. Drops at an end, or in a row in one gap, keep keys short: 100,000 add under 10 letters. A
-zigzag into one gap adds a letter for every four drops, and one that turns after every second drop
-can add a letter for each. A key's size has no limit, so don't store it in a column that has one.
+rules. A key's size has no limit, so don't store it in a column that has one.
+
+How fast keys grow depends on the two notes that the drops start between, or the one at an end. Let R
+be the most a's, or z's, that either one's key has in a row. Each drop here is beside the one before.
+
+| Drops | Letters that they can add to the longer of those keys |
+|-|-|
+| One | R, or 1 if R is 0 |
+| Up to 100,000 in one direction, at an end or in a gap | 8 if R is 3 or less, and otherwise 2R + 2 |
+| A zigzag | one for every four drops, and R + 3 more |
+| Turning after every second drop | R/2 + 1 for each drop, and as many once more |
+
+So two drops below `zzzzzzzzzzzz` add 13 letters. R isn't only large in keys that were written by hand.
+A conversion of more than 15,625 notes can give four z's in a row, and drops make runs too. So when
+the pattern changes, take R from the new neighbors. After 321 drops in one direction it can be 2, and
+1,000 that turn after every second drop can then add 1,500 letters. For other patterns, only the first
+limit holds, drop by drop.
 
 ## Convert positions
 The input is CSV with the columns `id` and `position`. Notes that tie stay in the order of their
@@ -231,7 +245,9 @@ Comparing the two versions, in each list and whatever position Rust returns:
   output is compared with a model that runs `between`, and with a second conversion. A refusal is
   compared with a model that tries every choice, and its advice is followed.
 - That stored keys make no difference without `--keep`.
-- The sizes of keys, and the storage figures, which are compared with the keys that `--keys` prints.
+- The limits on keys' sizes. They're tried on 40 drops between generated neighbors with long runs,
+  and on 100,000 drops between a few chosen ones.
+- The storage figures, which are compared with the keys that `--keys` prints.
 - That a line end hides no edit. It's tried on generated sessions, and on every short mix of CRs,
   quotes, backslashes and comments.
 - That the command hands every edit of a session to the replay, in order.

@@ -130,13 +130,13 @@ fn sizes_made(previous: Str, next: Str, turns: Str) -> List<Int> {
   sizes
 }
 
-test "two drops below twelve z's add under 10 letters" {
-  expect sizes_made("zzzzzzzzzzzz", "", "vv")[1] < 12 + 10
+test "the counter after a run of z's is as long as the run" {
+  expect sizes_made("zzzzzzzzzzzz", "", "vv") == [13, 25]
 }
 
-test "after a long row, turning after every second drop adds at most a letter for each" {
+test "after a long row, turning after every second drop adds a letter and a half for each" {
   sizes = sizes_made("n", "", "^".repeat(321) + "vv^^".repeat(250))
-  expect sizes[1320] <= sizes[320] + 1000
+  expect (sizes[320], sizes[1320]) == (4, 1504)
 }
 
 // The most a's, or z's, that either key has in a row.
