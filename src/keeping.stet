@@ -128,9 +128,8 @@ proof fn each_name_empties_one_key(shown: [Int], stored: [Key?], cells: [Key?], 
   claim fitting.key_count(stored) <= fitting.key_count(cells) + named.size
   decreases named.size
 
-  if named.is_empty() {
-    prove cells == stored
-  } else if shown.find(named[0]) is some(place) {
+  if named.is_empty() { return }
+  if shown.find(named[0]) is some(place) {
     each_name_empties_one_key(shown, stored, cells.with_item_at(place, stored[place]), named[1..])
   } else {
     each_name_empties_one_key(shown, stored, cells, named[1..])

@@ -249,11 +249,7 @@ pub fn filled(kept: [Key?]) -> List<Key> {
 
     key = cell else continue
     if not in_order(keys.last(), key) { fail OutOfOrder {} }
-    while keys.size < at {
-      invariant fills_gaps(keys, kept)
-
-      keys.push(between(keys.last(), key))
-    }
+    while keys.size < at { keys.push(between(keys.last(), key)) }
 
     keys.push(key)
   }

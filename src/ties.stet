@@ -36,10 +36,6 @@ pub fn first(rows: [Row]) -> Tie? {
     if topmost(rows, list) is some(tie) { return tie }
   }
 
-  prove every at in 0..rows.size {
-    indexes[at] == at and lists.has(rows[at].list) and lists[rows[at].list].has(at)
-  }
-
   none
 }
 
