@@ -1,7 +1,10 @@
 # Notes
 
 ## Open questions
-None.
+- Should a CR be allowed in single quotes that open in the middle of a word? `add Ann's first`, a CR
+  and `add Bob's last` is one edit today, since the apostrophes quote the CR, as in a shell. With an
+  LF there, it's refused for an open quote. Rule 11 takes a quoted CR as part of an id, and not as a
+  line end.
 
 ## Rules that must always hold
 1. There's always room: a new key sorts strictly between its two neighbors.
