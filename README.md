@@ -27,11 +27,11 @@ be the most a's, or z's, that either one's key has in a row. Each drop here is b
 | A zigzag | one for every four drops, and R + 3 more |
 | Turning after every second drop | R/2 + 1 for each drop, and as many once more |
 
-So two drops below `zzzzzzzzzzzz` add 13 letters. R isn't only large in keys that were written by hand.
-A conversion of more than 15,625 notes can give four z's in a row, and drops make runs too. So when
-the pattern changes, take R from the new neighbors. After 321 drops in one direction it can be 2, and
-1,000 that turn after every second drop can then add 1,500 letters. For other patterns, only the first
-limit holds, drop by drop.
+So two drops below `zzzzzzzzzzzz` add 13 letters. R isn't only large in keys that were written by
+hand. A conversion of more than 15,625 notes can give four z's in a row, and drops make runs too. So
+when the pattern changes, take R from the new neighbors. After 321 drops in one direction it can be
+2, and 1,000 that turn after every second drop can then add 1,500 letters. For other patterns, only
+the first limit holds, drop by drop.
 
 ## Convert positions
 The input is CSV with the columns `id` and `position`. Notes that tie stay in the order of their
