@@ -35,7 +35,8 @@ the first limit holds, drop by drop.
 
 ## Convert positions
 The input is CSV with the columns `id` and `position`. Notes that tie stay in the order of their
-rows, so export the oldest first. A file named `-` is standard input, here and in a replay.
+rows, so export the oldest first. It needn't end in a newline. A file named `-` is standard input,
+here and in a replay.
 
     $ tmp/main convert examples/positions.csv
     id,key
@@ -102,7 +103,9 @@ Each line of a session is `add NOTE SPOT`, `move NOTE SPOT` or `remove NOTE`, wh
 the list starts empty. `--keys` prints the final keys in place of the report.
 
 Lines end in LF or CRLF, and the last needn't end at all. Any other CR refuses the session, even in a
-comment, unless it's inside quotes in a word. The message counts lines by their LFs.
+comment, unless it's inside quotes in a word. The message counts lines by their LFs. Quotes can open
+in the middle of a word, so a CR between two apostrophes is part of an id, and not a line end.
+`add Ann's first`, a CR and `add Bob's last` make one edit.
 
     $ tmp/main replay examples/session.txt --from examples/positions.csv
     Replayed 5 edits, leaving 5 notes.
