@@ -16,6 +16,7 @@ test "between prints a key" with scenarios {
     expect run_command("between --after n") == CommandResult { stdout: "t\n" }
     expect run_command("between --before n") == CommandResult { stdout: "g\n" }
     expect run_command("between --after b --before c") == CommandResult { stdout: "bn\n" }
+    expect run_command("between --after bzz --before cb") == CommandResult { stdout: "c\n" }
   })
 }
 
@@ -45,6 +46,16 @@ test "convert keeps the order that the user saw, with ties in the order of their
     }
 
     expect run_command("convert -", input: "id,position\n") == CommandResult { stdout: "id,key\n" }
+  })
+}
+
+test "convert finds its columns by name, and compares positions as numbers" with scenarios {
+  with_tool(() => {
+    expect run_command("convert -", input: "position,id\n0,tea\n-1e3,\"milk, eggs\"\n-0,rice\n")
+      == CommandResult {
+        stdout: "id,key\n\"milk, eggs\",f\ntea,n\nrice,v\n",
+        stderr: tie_warning("-:4", "rice", "tea", 2),
+      }
   })
 }
 
@@ -528,6 +539,72 @@ test "a later collision refers back to the causes that it shares with an earlier
   })
 }
 
+const jam_is_oldest = "id,position\njam,0.0\nmilk,1024.0\nbread,1024.000000000001\n"
+
+test "a moved note keeps its age, so it shows above a younger one that it ties with"
+    with scenarios {
+  session = "add tea after milk\nadd oil after milk\nmove jam after milk\n"
+  with_tool(() => {
+    write_file("notes.csv", jam_is_oldest)
+    expect run_command("replay - --from notes.csv", input: session) == CommandResult {
+      exit_code: 1,
+      stdout: """
+        Replayed 3 edits, leaving 5 notes.
+
+        Collision at line 3: move jam after milk
+          Its old position is 1024, which isn't between milk (1024) and oil (1024.0000000000002).
+          These edits narrowed the gap:
+            line 1: add tea after milk (halved a gap of 9.094947017729282e-13)
+            line 2: add oil after milk (halved a gap of 4.547473508864641e-13)
+
+        First wrongly ordered note: jam, at line 3
+          It belongs in place 2, but the old app shows it in place 1.
+
+        Storage: the new keys take 5 bytes, where old positions take 40 bytes.
+          A key averages 1.0 bytes, and the longest has 1.
+
+        """,
+    }
+  })
+}
+
+test "a note that's removed and added again is the youngest" with scenarios {
+  session = """
+    add tea after milk
+    add oil after milk
+    remove jam
+    add jam after milk
+    add rice after milk
+    """
+  with_tool(() => {
+    write_file("notes.csv", jam_is_oldest)
+    expect run_command("replay - --from notes.csv", input: session) == CommandResult {
+      exit_code: 1,
+      stdout: """
+        Replayed 5 edits, leaving 6 notes.
+
+        Collision at line 4: add jam after milk
+          Its old position is 1024, which isn't between milk (1024) and oil (1024.0000000000002).
+          These edits narrowed the gap:
+            line 1: add tea after milk (halved a gap of 9.094947017729282e-13)
+            line 2: add oil after milk (halved a gap of 4.547473508864641e-13)
+
+        Collision at line 5: add rice after milk
+          Its old position is 1024, which isn't between milk (1024) and jam (1024).
+          These edits narrowed the gap:
+            line 4 and its causes, as above
+
+        First wrongly ordered note: rice, at line 5
+          It belongs in place 2, but the old app shows it in place 3, after jam.
+
+        Storage: the new keys take 7 bytes, where old positions take 48 bytes.
+          A key averages 1.2 bytes, and the longest has 2.
+
+        """,
+    }
+  })
+}
+
 fn replay_crowded(session: crowded.Session, options: Str) -> CommandResult {
   write_file("old.csv", session.export())
   run_command("replay - --from old.csv {options}", input: session.text())
@@ -625,6 +702,13 @@ test "a bad line refuses the session even after a wrong order" with scenarios {
     options = each("", "--keys")
     expect run_command("replay - --from old.csv {options}", input: "add b after a\nremove c")
       == CommandResult { exit_code: 2, stderr: "room: -:2: there's no note c\n" }
+  })
+}
+
+test "a line that isn't an edit is named before an earlier edit that can't be made" with scenarios {
+  with_tool(() => {
+    result = run_command("replay -", input: "add milk first\nremove tea\ndrag milk\n")
+    expect is_refused(result, "-:3: expected add NOTE SPOT")
   })
 }
 
@@ -782,6 +866,39 @@ test "each list that collided has its own collisions and verdict" with scenarios
 
         """,
       stderr: tie_warning("notes.csv:6", "call", "plan", 5),
+    }
+  })
+}
+
+test "a move from another list is reported as a move, as a collision and as a cause"
+    with scenarios {
+  export = """
+    id,notebook,position
+    milk,home,1024.0
+    bread,home,1024.0000000000005
+    plan,work,5.0
+    call,work,6.0
+    """
+  session = "move plan after milk\nmove call after milk\n"
+  with_tool(() => {
+    expect replay_by_notebook(export, session) == CommandResult {
+      stdout: """
+        Replayed 2 edits, leaving 4 notes in 2 lists.
+
+        List home:
+        Collision at line 2: move call after milk
+          Its old position is 1024, which isn't between milk (1024) and plan (1024.0000000000002).
+          These edits narrowed the gap:
+            line 1: move plan after milk (halved a gap of 4.547473508864641e-13)
+
+        Every tie fell the right way, so both versions showed the same order throughout.
+
+        Lists with a wrong order: 0 of 2.
+
+        Storage: the new keys take 4 bytes, where old positions take 32 bytes.
+          A key averages 1.0 bytes, and the longest has 1.
+
+        """,
     }
   })
 }
@@ -1157,6 +1274,13 @@ test "a session may have CRLF, and a CR inside a quoted word" with scenarios {
     write_file("session.txt", "# Monday\r\nadd milk first\r\nadd \"green\rtea\" last\r\n")
     expect run_command("replay session.txt --keys")
       == CommandResult { stdout: "id,key\nmilk,n\n\"green\rtea\",t\n" }
+  })
+}
+
+test "a CR between two apostrophes is part of an id" with scenarios {
+  with_tool(() => {
+    expect run_command("replay - --keys", input: "add Ann's first\radd Bob's last\n")
+      == CommandResult { stdout: "id,key\n\"Anns first\radd Bobs\",n\n" }
   })
 }
 
