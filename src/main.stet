@@ -50,18 +50,22 @@ Replaying is cli.Cli { from as "--from POSITIONS", by as "--by COLUMN" }
 // What a run prints if it isn't refused.
 data Answer { output: Text, exit_code: u8 = 0, warning: Text? = none }
 
-data Failure { exit_code: u8, lines: List<Text> }
+// Why a run is refused. Each reason gets a line on standard error.
+data BadInput { reasons: List<Text> }
 
-fn read_text(file: cli.FileOrDash) -> Text {
-  bytes = io.reader_or_stdin(file.path()).read_all() catch e {
-    fail Failure { exit_code: 2, lines: ["{e.unquoted()}"] }
-  }
+fn bad_input(reason: Str) -> BadInput { BadInput { reasons: [reason] } }
 
-  bytes.into_text() else fail Failure { exit_code: 2, lines: ["{file.text()}: it isn't UTF-8"] }
+fn at_line(file: cli.FileOrDash, line: Int, message: Str) -> Text {
+  "{file.text()}:{line}: {message}"
 }
 
-fn bad_line(file: cli.FileOrDash, line: Int, problem: Str) -> Failure {
-  Failure { exit_code: 2, lines: ["{file.text()}:{line}: {problem}"] }
+fn read_text(file: cli.FileOrDash) -> Text {
+  bytes = io.reader_or_stdin(file.path()).read_all() catch e { fail bad_input("{e.unquoted()}") }
+  bytes.into_text() else fail bad_input("{file.text()}: it isn't UTF-8")
+}
+
+fn bad_line(file: cli.FileOrDash, line: Int, problem: Str) -> BadInput {
+  bad_input(at_line(file, line, problem))
 }
 
 fn read_rows(file: cli.FileOrDash, by: Str?, keep: Str? = none) -> List<Row> {
@@ -73,19 +77,13 @@ fn warning_about_ties(file: cli.FileOrDash, rows: [Row]) -> Text? {
   tie = try ties.first(rows)
   above = rows[tie.above]
   below = rows[tie.below]
-  "{file.text()}:{below.line}: {below.id} ties with {above.id} (line {above.line}). "
+  at_line(file, below.line, "{below.id} ties with {above.id} (line {above.line}). ")
     + "If the export rounded its positions, the order may be wrong"
 }
 
 fn read_edits(file: cli.FileOrDash, has_lists: Bool) -> List<Edit> {
   text = read_text(file)
   sessions.parse(text, has_lists) catch e { fail bad_line(file, e.line, e.problem) }
-}
-
-fn print(text: Str) {
-  io.write_stdout(text) catch e {
-    fail Failure { exit_code: 3, lines: ["the output is incomplete: {e}"] }
-  }
 }
 
 // Prints one line on standard error, even if an id in it has several.
@@ -120,13 +118,13 @@ fn converted_keeping(positions: cli.FileOrDash, rows: [Row], by: Str?) -> Text {
     if by is none { return exports.write_keys(keeping.converted(rows)) }
     exports.write_keys_by_list(keeping.converted_by_list(rows), board => board)
   } catch keys.OutOfOrder(_) {
-    fail Failure { exit_code: 2, lines: keeping.misfits(rows).map(row => advice(positions, row)) }
+    fail BadInput { reasons: keeping.misfits(rows).map(row => advice(positions, row)) }
   }
 }
 
 fn advice(file: cli.FileOrDash, misfit: Row) -> Text {
   key = misfit.kept else panic("a misfit has a key")
-  "{file.text()}:{misfit.line}: empty the key of {misfit.id}, since {key} doesn't fit its place"
+  at_line(file, misfit.line, "empty the key of {misfit.id}, since {key} doesn't fit its place")
 }
 
 fn is_stdin(file: cli.FileOrDash) -> Bool { file.text() is "-" | "/dev/stdin" | "/dev/fd/0" }
@@ -134,7 +132,7 @@ fn is_stdin(file: cli.FileOrDash) -> Bool { file.text() is "-" | "/dev/stdin" | 
 // The exit code is 1 if the old version showed a wrong order.
 fn run_replay(session: cli.FileOrDash, options: Replaying) -> Answer {
   if options.from is some(from) and is_stdin(from) and is_stdin(session) {
-    fail Failure { exit_code: 2, lines: ["only one of the files can be standard input"] }
+    fail bad_input("only one of the files can be standard input")
   }
 
   rows = if options.from is some(from) { read_rows(from, options.by) } else { [] }
@@ -190,22 +188,26 @@ fn replay_by_list(session: cli.FileOrDash, take rows: List<Row>, options: Replay
   Answer { output, exit_code: if lists.first_wrong() is none { 0 } else { 1 } }
 }
 
-fn run(command: Command) -> u8 {
-  answer = match command {
+fn run(command: Command) -> Answer {
+  match command {
     :between(neighbors) => Answer { output: "{keys.between(neighbors.after, neighbors.before)}\n" }
     :convert(positions, options) => run_convert(positions, options)
     :replay(session, options) => run_replay(session, options)
   }
-
-  if answer.warning is some(warning) { say(warning) }
-  print(answer.output)
-  answer.exit_code
 }
 
 fn main() -> u8 {
   options = cli.read<Options>("room") catch e { return cli.report(e) }
-  run(options.command) catch failure {
-    for line in failure.lines { say(line) }
-    failure.exit_code
+  answer = run(options.command) catch BadInput(bad) {
+    for reason in bad.reasons { say(reason) }
+    return 2
   }
+
+  if answer.warning is some(warning) { say(warning) }
+  io.write_stdout(answer.output) catch e {
+    say("the output is incomplete: {e}")
+    return 3
+  }
+
+  answer.exit_code
 }
