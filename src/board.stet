@@ -27,25 +27,24 @@ pub fn Board.converted(original: OldBoard) -> Board {
   claim if original.has_distinct_ids() { result.has_distinct_ids() }
   claim every at, note in result.notes { note.key == keys.spread(original.notes.size)[at] }
 
-  spread = keys.spread(original.notes.size)
-  Board {
-    notes: List.filled_by(spread.size, at => Note { id: original.notes[at].id, key: spread[at] }),
-  }
+  Board.with_keys(original, keys.spread(original.notes.size))
 }
 
-// `kept` has each note's key, if it has one, in the order that the notes show.
-pub fn Board.keeping(original: OldBoard, kept: [Key?]) -> Board {
-  require kept.size == original.notes.size
-  claim succeeds == keys.rises(kept)
-  claim if succeeds { shows_same_order(result, original) }
-  claim if succeeds {
-    every at, note in result.notes { note.key == keys.filled(kept)[at] }
+// `rising` has each note's key, in the order that the notes show.
+pub fn Board.with_keys(original: OldBoard, take rising: List<Key>) -> Board {
+  proved require rising.size == original.notes.size
+  proved require every j in 0..rising.size {
+    every i in 0..j { rising[i].letters < rising[j].letters }
   }
 
-  filled = keys.filled(kept)
-  Board {
-    notes: List.filled_by(filled.size, at => Note { id: original.notes[at].id, key: filled[at] }),
-  }
+  claim shows_same_order(result, original)
+  claim every at, note in result.notes { note.key == rising[at] }
+
+  var notes = List<Note>()
+  notes.reserve(rising.size)
+  for at, key in take rising { notes.push(Note { id: original.notes[at].id, key }) }
+
+  Board { notes }
 }
 
 // Conversion in the user's terms, without the old board's own comparison: any two rows get keys,

@@ -1,6 +1,5 @@
-// Reads the old app's positions from CSV, and writes keys as CSV.
+// Reads the old app's positions from CSV.
 import csv
-import ./board { Board }
 import ./keys { Key }
 import ./old_board { Row }
 
@@ -40,11 +39,10 @@ fn read_rows(text: Str, list_column: Str?, key_column: Str?) -> List<Row> {
     position = reader.row[position_at].trim().to_float()
       else fail BadExport { line, problem: "the position isn't a finite number" }
     if id.is_empty() { fail BadExport { line, problem: "the id is empty" } }
-    if ids.has(id) {
+    if not ids.add(id) {
       fail BadExport { line, problem: "there's already a note {id}" }
     }
 
-    ids.add(id)
     rows.push(Row {
       id,
       position,
@@ -69,21 +67,4 @@ fn find_column(header: csv.Reader, name: Str, if_missing: Str) -> Size {
   }
 
   header.row.find_where(cell => cell == name) else fail BadExport { line, problem: if_missing }
-}
-
-pub fn write_keys(board: Board) -> Text {
-  var writer = csv.Writer.for_programs(',', line_ending: :lf)
-  writer.write_row(["id", "key"])
-  for note in board.notes { writer.write_row([note.id, "{note.key}"]) }
-  writer.take_text()
-}
-
-pub fn write_keys_by_list<T>(lists: Map<Text, T>, board_of: fn(T) -> read Board) -> Text {
-  var writer = csv.Writer.for_programs(',', line_ending: :lf)
-  writer.write_row(["id", "list", "key"])
-  for name, list in lists {
-    for note in board_of(list).notes { writer.write_row([note.id, name, "{note.key}"]) }
-  }
-
-  writer.take_text()
 }

@@ -1,4 +1,5 @@
-// Proves that each list converts to just the keys that it would get alone. None of this is built.
+// Proves that each list starts a replay with just the keys that it would get alone. None of this is
+// built.
 import ./board { Board }
 import ./lists { Lists }
 import ./old_board { OldBoard, OldNote, Row }

@@ -1,4 +1,4 @@
-// Converts an export in which some notes already have keys.
+// Converts an export to keys. A note that already has one keeps it.
 import ./board { Board, shows_same_order }
 import ./fitting
 import ./keys { Key }
@@ -18,8 +18,12 @@ pub spec fn keys_fit(rows: [Row]) -> Bool {
   }
 }
 
+// The fewest notes whose keys have to be emptied before the rows convert, list by list and from the
+// top down. A key stops fitting when a note is dragged in the old app after the keys were stored.
+pub data KeysDontFit { to_empty: List<Row> }
+
 // The rows are one list's, in the order that their notes were made.
-pub fn converted(rows: [Row]) -> Board {
+pub fn converted(take rows: List<Row>) -> Board {
   claim succeeds == keys_fit(rows)
 
   // The notes are in the order that the user saw, and a board's keys always sort in its order.
@@ -34,16 +38,28 @@ pub fn converted(rows: [Row]) -> Board {
     }
   }
 
+  // The other notes get the keys that fill the gaps.
+  claim if succeeds {
+    every at, note in result.notes {
+      note.key == keys.filled(OldBoard.of(rows).notes.map(shown => rows[shown.serial].kept))[at]
+    }
+  }
+
   claim if rows.all(row => row.kept is none) {
     succeeds and result.notes == Board.converted(OldBoard.of(rows)).notes
   }
 
   original = OldBoard.of(rows)
-  Board.keeping(original, original.notes.map(note => rows[note.serial].kept))
+  filled = keys.filled(original.notes.map(note => rows[note.serial].kept)) catch _ {
+    fail KeysDontFit { to_empty: misfits_of_list(rows).map(at => rows[at]) }
+  }
+
+  drop(rows)  // This lowers the peak of memory.
+  Board.with_keys(original, filled)
 }
 
 // The boards are by name, in the order that the lists began.
-pub fn converted_by_list(rows: [Row]) -> Map<Text, Board> {
+pub fn converted_by_list(take rows: List<Row>) -> Map<Text, Board> {
   claim succeeds == every row in rows { keys_fit(rows.filter(other => other.list == row.list)) }
   claim if succeeds {
     every row in rows { result.has(row.list) }
@@ -56,32 +72,47 @@ pub fn converted_by_list(rows: [Row]) -> Map<Text, Board> {
     }
   }
 
-  var boards = Map<Text, Board>()
-  groups = rows.group_by(row => row.list)
-  for name, own_rows in groups {
-    invariant every done, _ in groups {
-      _rest.has(done) or (boards.has(done) and keys_fit(groups[done]))
+  var boards = Map<Text, Board>(), refusals = List<KeysDontFit>()
+  spec all_rows = rows
+  lists = split_by_list(rows)
+  spec all_lists = lists
+  for at, (name, own_rows) in take lists {
+    invariant if refusals.is_empty() {
+      every done in all_lists[..at] { boards.has(done.0) and keys_fit(done.1) }
+    } else {
+      any done in all_lists { not keys_fit(done.1) }
     }
 
     invariant every done, board in boards {
-      groups.has(done) and converted(groups[done]) returns alone and board.notes == alone.notes
+      converted(all_rows.filter(row => row.list == done)) returns alone
+        and board.notes == alone.notes
     }
 
-    boards[name] = converted(own_rows)
+    boards[name] = converted(own_rows) catch refusal {
+      refusals.push(refusal)
+      continue
+    }
   }
 
-  boards
+  if refusals.is_empty() { return boards }
+  fail KeysDontFit { to_empty: refusals.flat_map(refusal => refusal.to_empty) }
 }
 
-// The fewest notes whose keys have to be emptied before the rows convert, list by list and from the
-// top down. A key stops fitting when a note is dragged in the old app after the keys were stored.
-pub fn misfits(rows: [Row]) -> List<Row> {
-  var found = List<Row>()
-  for _, own_rows in rows.group_by(row => row.list) {
-    for at in misfits_of_list(own_rows) { found.push(own_rows[at]) }
+// Each list's name and rows, in the order that the lists began.
+fn split_by_list(take rows: List<Row>) -> List<(Text, List<Row>)> {
+  claim every row in rows {
+    any list in result { list.0 == row.list }
   }
 
-  found
+  claim every list in result {
+    (any row in rows { row.list == list.0 })
+      and identical(list.1, rows.filter(row => row.list == list.0))
+  }
+
+  // Grouping copies every row, which one list doesn't need.
+  name: Text = rows.first()?.list else return []
+  if rows.all(row => row.list == name) { return [(name, rows)] }
+  rows.group_by(row => row.list).into_list()
 }
 
 spec fn emptied(rows: [Row], named: [Int]) -> [Row] {

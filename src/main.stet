@@ -2,10 +2,10 @@
 import cli
 import io
 import system
-import ./board { Board }
 import ./exports
 import ./keeping
 import ./keys { Key }
+import ./keys_csv { NamedBoard }
 import ./lists { Lists }
 import ./old_board { OldBoard, Row }
 import ./replay { Replay }
@@ -92,34 +92,12 @@ fn say(message: Str) { Log.line("room: {system.unquoted_line(message)}") }
 fn run_convert(positions: cli.FileOrDash, options: Converting) -> Answer {
   rows = read_rows(positions, options.by, options.keep)
   warning = warning_about_ties(positions, rows)
-  output = if options.keep is none {
-    converted(rows, options.by)
-  } else {
-    converted_keeping(positions, rows, options.by)
+  boards = keeping.converted_by_list(rows) catch refusal {
+    fail BadInput { reasons: refusal.to_empty.map(row => advice(positions, row)) }
   }
 
-  Answer { output, warning }
-}
-
-fn converted(take rows: List<Row>, by: Str?) -> Text {
-  proved require rows.all_distinct(row => row.id)
-
-  if by is none {
-    original = OldBoard.of(rows)
-    drop(rows)  // This lowers the peak of memory by a third.
-    return exports.write_keys(Board.converted(original))
-  }
-
-  exports.write_keys_by_list(Lists.of(rows).replays, replay => replay.board)
-}
-
-fn converted_keeping(positions: cli.FileOrDash, rows: [Row], by: Str?) -> Text {
-  {
-    if by is none { return exports.write_keys(keeping.converted(rows)) }
-    exports.write_keys_by_list(keeping.converted_by_list(rows), board => board)
-  } catch keys.OutOfOrder(_) {
-    fail BadInput { reasons: keeping.misfits(rows).map(row => advice(positions, row)) }
-  }
+  lists = boards.map((name, board) => NamedBoard { name, board })
+  Answer { output: keys_csv.write(lists, has_lists: options.by is not none), warning }
 }
 
 fn advice(file: cli.FileOrDash, misfit: Row) -> Text {
@@ -161,7 +139,7 @@ fn replay_one_list(session: cli.FileOrDash, take rows: List<Row>, options: Repla
   }
 
   output = if options.keys {
-    exports.write_keys(replay.board)
+    keys_csv.write([NamedBoard { name: "", board: replay.board }], has_lists: false)
   } else {
     report.write(replay, edits.size)
   }
@@ -180,7 +158,10 @@ fn replay_by_list(session: cli.FileOrDash, take rows: List<Row>, options: Replay
   }
 
   output = if options.keys {
-    exports.write_keys_by_list(lists.replays, replay => replay.board)
+    keys_csv.write(
+      lists.replays.map((name, replay) => NamedBoard { name, board: replay.board }),
+      has_lists: true,
+    )
   } else {
     report.write_by_list(lists, edits.size)
   }
