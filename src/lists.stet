@@ -11,7 +11,6 @@ data Home { list: Text, serial: Int }
 pub type Lists {
   pub readonly replays: Map<Text, Replay>,  // by name, in the order that the lists began
   homes: Map<Text, Home>,                   // by id, so that no edit searches the other lists
-  next_serial: Int,
 }
   // A note's home is the one list that holds it, so no note is in two.
   claim every name, replay in @replays {
@@ -89,7 +88,7 @@ pub fn Lists.of(rows: [Row]) -> Lists {
     homes[row.id] = Home { list: row.list, serial }
   }
 
-  Lists { replays: replays_of(rows), homes, next_serial: rows.size }
+  Lists { replays: replays_of(rows), homes }
 }
 
 // Whether a replay has just this list's rows, with their ages among all rows, and converted keys.
@@ -134,7 +133,8 @@ fn replays_of(rows: [Row]) -> Map<Text, Replay> {
   replays
 }
 
-pub fn Lists.apply(edit self, change: Edit) {
+// If the edit adds a note, `new_serial` is its age for ties.
+pub fn Lists.apply(edit self, change: Edit, new_serial: Int) {
   // Every edit that names the right notes is made, whichever lists have stopped.
   claim succeeds == old @allows(change)
   claim if fails { identical(self, old self) }
@@ -174,14 +174,12 @@ pub fn Lists.apply(edit self, change: Edit) {
 
   to = @destination(change)
   home = @homes.get(change.id)
-  serial = home?.serial else @next_serial
+  serial = home?.serial else new_serial
   is_leaving = home is some(from) and from.list != to
   if home is some(from) and is_leaving { @apply_in(from.list, change.departure(), serial) }
   if to is some(list) {
     @apply_in(list, if is_leaving { change.arrival() } else { change }, serial)
   }
-
-  @next_serial += 1
 }
 
 // Makes an edit within one list, which it starts if it's new.

@@ -6,7 +6,10 @@ fn replayed(rows: [Row], session: Str) -> Lists {
   require Set.of(rows.map(row => row.id)).size == rows.size
 
   var lists = Lists.of(rows)
-  for change in sessions.parse(session, has_lists: true) { lists.apply(change) }
+  for change in sessions.parse(session, has_lists: true) {
+    lists.apply(change, rows.size + change.line)
+  }
+
   lists
 }
 
@@ -84,7 +87,7 @@ test "crowded lists collide and stop just as the model's do" {
   session = crowded.lists_session(each(0..200))
   var lists = Lists.of(session.rows), model = ListsModel.new(session.rows)
   for change in session.edits {
-    lists.apply(change)
+    lists.apply(change, session.rows.size + change.line)
     expect model.apply(change)
     lists.expect_like(model)
   }
@@ -121,7 +124,13 @@ test "any edits are made or refused as in the model" (
   var lists = Lists.of(rows), model = ListsModel.new(rows)
   for line, gesture in gestures {
     change = gesture.as_edit(line)
-    if model.apply(change) { lists.apply(change) } else { expect lists.apply(change) fails _ }
+    serial = rows.size + line
+    if model.apply(change) {
+      lists.apply(change, serial)
+    } else {
+      expect lists.apply(change, serial) fails _
+    }
+
     lists.expect_like(model)
   }
 }

@@ -6,10 +6,8 @@ import ./exports
 import ./keeping
 import ./keys { Key }
 import ./keys_csv { NamedBoard }
-import ./lists { Lists }
-import ./old_board { OldBoard, Row }
-import ./replay { Replay }
-import ./report
+import ./old_board { Row }
+import ./playback { Playback }
 import ./sessions { Edit }
 import ./ties
 
@@ -68,9 +66,13 @@ fn bad_line(file: cli.FileOrDash, line: Int, problem: Str) -> BadInput {
   bad_input(at_line(file, line, problem))
 }
 
-fn read_rows(file: cli.FileOrDash, by: Str?, keep: Str? = none) -> List<Row> {
+// Returns the rows, and any warning about a tie among them.
+fn read_export(file: cli.FileOrDash, by: Str?, keep: Str? = none) -> (List<Row>, Text?) {
   text = read_text(file)
-  exports.read_positions(text, by, keep) catch e { fail bad_line(file, e.line, e.problem) }
+  rows = exports.read_positions(text, by, keep) catch e { fail bad_line(file, e.line, e.problem) }
+  drop(text)
+  warning = warning_about_ties(file, rows)
+  (rows, warning)
 }
 
 fn warning_about_ties(file: cli.FileOrDash, rows: [Row]) -> Text? {
@@ -90,8 +92,7 @@ fn read_edits(file: cli.FileOrDash, has_lists: Bool) -> List<Edit> {
 fn say(message: Str) { Log.line("room: {system.unquoted_line(message)}") }
 
 fn run_convert(positions: cli.FileOrDash, options: Converting) -> Answer {
-  rows = read_rows(positions, options.by, options.keep)
-  warning = warning_about_ties(positions, rows)
+  (rows, warning) = read_export(positions, options.by, options.keep)
   boards = keeping.converted_by_list(rows) catch refusal {
     fail BadInput { reasons: refusal.to_empty.map(row => advice(positions, row)) }
   }
@@ -107,66 +108,28 @@ fn advice(file: cli.FileOrDash, misfit: Row) -> Text {
 
 fn is_stdin(file: cli.FileOrDash) -> Bool { file.text() is "-" | "/dev/stdin" | "/dev/fd/0" }
 
-// The exit code is 1 if the old version showed a wrong order.
 fn run_replay(session: cli.FileOrDash, options: Replaying) -> Answer {
-  if options.from is some(from) and is_stdin(from) and is_stdin(session) {
-    fail bad_input("only one of the files can be standard input")
-  }
-
-  rows = if options.from is some(from) { read_rows(from, options.by) } else { [] }
-  warning = if options.from is some(from) { warning_about_ties(from, rows) } else { none }
-  answer = if options.by is none {
-    replay_one_list(session, rows, options)
-  } else {
-    replay_by_list(session, rows, options)
-  }
-
-  Answer { ..answer, warning }
-}
-
-fn replay_one_list(session: cli.FileOrDash, take rows: List<Row>, options: Replaying) -> Answer {
-  proved require rows.all_distinct(row => row.id)
-
-  original = OldBoard.of(rows)
-  drop(rows)
-  edits = read_edits(session, has_lists: false)
-  row_count = original.notes.size
-  var replay = Replay.new(original)
-  for at, change in edits {
-    replay.apply(change, serial: row_count + at) catch refusal {
-      fail bad_line(session, change.line, "{refusal}")
+  (rows, warning) = if options.from is some(from) {
+    if is_stdin(from) and is_stdin(session) {
+      fail bad_input("only one of the files can be standard input")
     }
-  }
 
-  output = if options.keys {
-    keys_csv.write([NamedBoard { name: "", board: replay.board }], has_lists: false)
+    read_export(from, options.by)
   } else {
-    report.write(replay, edits.size)
+    (List<Row>(), none)
   }
 
-  Answer { output, exit_code: if replay.misplaced is none { 0 } else { 1 } }
-}
-
-fn replay_by_list(session: cli.FileOrDash, take rows: List<Row>, options: Replaying) -> Answer {
-  proved require rows.all_distinct(row => row.id)
-
-  var lists = Lists.of(rows)
-  drop(rows)
-  edits = read_edits(session, has_lists: true)
-  for change in edits {
-    lists.apply(change) catch refusal { fail bad_line(session, change.line, "{refusal}") }
+  has_lists = options.by is not none
+  var played = Playback.new(rows, has_lists)
+  for change in read_edits(session, has_lists) {
+    played.apply(change) catch refusal { fail bad_line(session, change.line, "{refusal}") }
   }
 
-  output = if options.keys {
-    keys_csv.write(
-      lists.replays.map((name, replay) => NamedBoard { name, board: replay.board }),
-      has_lists: true,
-    )
-  } else {
-    report.write_by_list(lists, edits.size)
+  Answer {
+    output: if options.keys { played.write_keys() } else { played.write_report() },
+    exit_code: if played.has_wrong_order() { 1 } else { 0 },
+    warning,
   }
-
-  Answer { output, exit_code: if lists.first_wrong() is none { 0 } else { 1 } }
 }
 
 fn run(command: Command) -> Answer {
