@@ -1,7 +1,7 @@
 // Notes in the order of their text keys.
 import ./keys { Key }
 import ./old_board { OldBoard, Row }
-import ./sessions { Edit, Spot }
+import ./sessions { Action, Spot }
 import ./steps { Step, stepped }
 
 pub data Note { id: Text, key: Key }
@@ -100,11 +100,11 @@ spec fn Board.has_spot(self, id: Str, spot: Spot) -> Bool {
   }
 }
 
-pub spec fn Board.allows(self, change: Edit) -> Bool {
-  match change.action {
-    :add(spot) => not @has(change.id) and @has_spot(change.id, spot)
-    :move(spot) => @has(change.id) and @has_spot(change.id, spot)
-    :remove => @has(change.id)
+pub spec fn Board.allows(self, id: Str, action: Action) -> Bool {
+  match action {
+    :add(spot) => not @has(id) and @has_spot(id, spot)
+    :move(spot) => @has(id) and @has_spot(id, spot)
+    :remove => @has(id)
   }
 }
 
@@ -117,51 +117,50 @@ pub spec fn Board.is_at(self, at: Int, spot: Spot) -> Bool {
   }
 }
 
-// Whether the board shows what the edit asked for.
-pub spec fn Board.shows(self, change: Edit) -> Bool {
-  match change.action {
-    :add(spot) | :move(spot) => any at, note in @notes { note.id == change.id and @is_at(at, spot) }
-    :remove => not @has(change.id)
+// Whether the board shows what the action asked for.
+pub spec fn Board.shows(self, id: Str, action: Action) -> Bool {
+  match action {
+    :add(spot) | :move(spot) => any at, note in @notes { note.id == id and @is_at(at, spot) }
+    :remove => not @has(id)
   }
 }
 
-pub fn Board.apply(edit self, change: Edit) -> Step {
+pub fn Board.apply(edit self, id: Str, action: Action) -> Step {
   // An edit is refused only for the notes that it names, and never for lack of room.
-  claim succeeds == old @allows(change)
+  claim succeeds == old @allows(id, action)
   claim if fails { identical(self, old self) }
 
   // The other notes keep their keys and their order.
-  claim @others(change.id) == old @others(change.id)
-  claim every id: Text { id == change.id or @has(id) == old @has(id) }
+  claim @others(id) == old @others(id)
+  claim every other: Text { other == id or @has(other) == old @has(other) }
 
   // No note is ever on the board twice.
   claim if old @has_distinct_ids() { @has_distinct_ids() }
 
   // The note is where it was dropped.
-  claim if succeeds and change.action is :add(spot) | :move(spot) {
-    result.to is some(to) and to < @notes.size and @notes[to].id == change.id and @is_at(to, spot)
+  claim if succeeds and action is :add(spot) | :move(spot) {
+    result.to is some(to) and to < @notes.size and @notes[to].id == id and @is_at(to, spot)
   }
 
   claim if succeeds {
     result.fits(old @notes.size) and @ids() == stepped(old @ids(), result)
   }
 
-  step = @plan(change)
+  step = @plan(id, action)
   if step.from is some(from) { @remove(from) }
   if step.to is some(to) { @insert(to, step.id) }
   step
 }
 
-fn Board.plan(self, change: Edit) -> Step {
-  id = change.id
+fn Board.plan(self, id: Str, action: Action) -> Step {
   from = @find(id)
-  if change.action is :add(_) {
+  if action is :add(_) {
     if from is not none { fail Refusal.duplicate(id) }
   } else if from is none {
     fail Refusal.missing(id)
   }
 
-  (:add(spot) | :move(spot)) = change.action else return Step { id, from, to: none }
+  (:add(spot) | :move(spot)) = action else return Step { id, from, to: none }
   gap = @gap_at(spot, id)
 
   // Taking the note out closes up the gaps after it.

@@ -1,6 +1,6 @@
 fn board_after(session: Str) -> Board {
   var board = Board.converted(OldBoard.of([]))
-  for change in sessions.parse(session) { _ = board.apply(change) }
+  for change in sessions.parse(session) { _ = board.apply(change.id, change.action) }
   board
 }
 

@@ -2,7 +2,7 @@
 import ./board { Board, Refusal, shows_same_order }
 import ./old_board { OldBoard, Row }
 import ./replay { Misplaced, Replay }
-import ./sessions { Edit }
+import ./sessions { Action, Edit }
 
 // The serial is kept here since a stopped list's old board doesn't take in new notes, and they may
 // still move on to another list.
@@ -57,8 +57,7 @@ pub spec fn Lists.is_target(self, list: Str, change: Edit) -> Bool {
 pub spec fn keeps_first_wrong(replay: Replay, earlier: Misplaced?, change: Edit) -> Bool {
   if earlier is not none { return replay.misplaced == earlier }
   wrong = replay.misplaced else return true
-  wrong.change.line == change.line
-    and wrong.change.id == change.id
+  wrong.change == change
     and not shows_same_order(replay.board, replay.original)
     and replay.board.notes.get(wrong.meant_at)?.id == change.id
 }
@@ -148,7 +147,7 @@ pub fn Lists.apply(edit self, change: Edit, new_serial: Int) {
 
   claim if succeeds {
     every _, replay in @replays {
-      if replay.board.has(change.id) { replay.board.shows(change) }
+      if replay.board.has(change.id) { replay.board.shows(change.id, change.action) }
     }
   }
 
@@ -175,31 +174,34 @@ pub fn Lists.apply(edit self, change: Edit, new_serial: Int) {
   to = @destination(change)
   home = @homes.get(change.id)
   serial = home?.serial else new_serial
-  is_leaving = home is some(from) and from.list != to
-  if home is some(from) and is_leaving { @apply_in(from.list, change.departure(), serial) }
-  if to is some(list) {
-    @apply_in(list, if is_leaving { change.arrival() } else { change }, serial)
+  if home is some(from) and from.list != to {
+    // A move between lists removes its note from one, and adds it to the other.
+    @apply_in(from.list, change, :remove, serial)
+    if to is some(list) and change.action is :move(spot) {
+      @apply_in(list, change, :add(spot), serial)
+    }
+  } else if to is some(list) {
+    @apply_in(list, change, change.action, serial)
   }
 }
 
-// Makes an edit within one list, which it starts if it's new.
-fn Lists.apply_in(edit self, list: Str, change: Edit, serial: Int) {
+// Makes one list's part of an edit, and starts the list if it's new.
+fn Lists.apply_in(edit self, list: Str, change: Edit, action: Action, serial: Int) {
   proved require if @homes.get(change.id) is some(home) { home.list == list }
   proved require if @replays.get(list) is some(replay) {
-    replay.board.allows(change)
+    replay.board.allows(change.id, action)
   } else {
-    change.action is :add(:first | :last)
+    action is :add(:first | :last)
   }
 
   claim succeeds
-  claim @replays.has(list) and @replays[list].board.shows(change)
+  claim @replays.has(list) and @replays[list].board.shows(change.id, action)
   claim every other: Text {
     other == list or identical(@replays.get(other), (old @replays).get(other))
   }
 
   claim every id: Text { id == change.id or @homes.get(id) == (old @homes).get(id) }
-  claim @homes.get(change.id)
-    == if change.action is :remove { none } else { some(Home { list, serial }) }
+  claim @homes.get(change.id) == if action is :remove { none } else { some(Home { list, serial }) }
   claim if (old @replays).get(list) is some(before) {
     @replays[list].board.others(change.id) == before.board.others(change.id)
   } else {
@@ -209,8 +211,8 @@ fn Lists.apply_in(edit self, list: Str, change: Edit, serial: Int) {
   claim keeps_first_wrong(@replays[list], (old @replays).get(list)?.misplaced, change)
 
   edit replay = @replays.get_or_insert_by(list, () => Replay.new(OldBoard.of([])))
-  replay.apply(change, serial)
-  if change.action is :remove {
+  replay.apply(change, action, serial)
+  if action is :remove {
     @homes.swap_remove(change.id)
   } else {
     @homes[change.id] = Home { list, serial }

@@ -29,7 +29,7 @@ pub fn Playback.apply(edit self, change: Edit) {
   // A new note is younger than every row, and than the notes of earlier edits.
   new_serial = @row_count + @edit_count
   match edit @notes {
-    :one_list(replay) => replay.apply(change, new_serial)
+    :one_list(replay) => replay.apply(change, change.action, new_serial)
     :by_list(lists) => lists.apply(change, new_serial)
   }
 

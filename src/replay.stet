@@ -2,7 +2,7 @@
 import ./board { Board, same_order_is_same_ids, shows_same_order }
 import ./history { History }
 import ./old_board { OldBoard, Placement }
-import ./sessions { Edit }
+import ./sessions { Action, Edit }
 
 // `drop` is its index in the history.
 pub data Collision { change: Edit, placed: Placement, drop: Size }
@@ -51,11 +51,12 @@ pub fn Replay.new(take original: OldBoard) -> Replay {
   Replay { board: Board.converted(original), original }
 }
 
-// If the edit adds a note, `serial` is its age for ties.
-pub fn Replay.apply(edit self, change: Edit, serial: Int) {
+// `action` is this list's part in the edit, which for a move between lists is to remove the note or
+// to add it. If it adds the note, `serial` is its age for ties.
+pub fn Replay.apply(edit self, change: Edit, action: Action, serial: Int) {
   // Every edit that names the right notes is made, even after the old version has stopped.
-  claim succeeds == old @board.allows(change)
-  claim if succeeds { @board.shows(change) }
+  claim succeeds == old @board.allows(change.id, action)
+  claim if succeeds { @board.shows(change.id, action) }
   claim if fails { identical(self, old self) }
 
   // The other notes keep their keys and their order.
@@ -66,7 +67,7 @@ pub fn Replay.apply(edit self, change: Edit, serial: Int) {
   // strictly between its neighbors' positions. Nothing else is one, and none is forgotten.
   claim if succeeds
       and old @misplaced is none
-      and change.action is not :remove
+      and action is not :remove
       and not (shows_same_order(@board, @original) and @original.stands_apart(change.id)) {
     @collisions.size == old @collisions.size + 1
       and identical(@collisions[..@collisions.size - 1], old @collisions[..])
@@ -87,7 +88,7 @@ pub fn Replay.apply(edit self, change: Edit, serial: Int) {
   }
 
   proof same_order_is_same_ids(@board, @original)
-  step = @board.apply(change)
+  step = @board.apply(change.id, action)
   if @misplaced is not none { return }
   if step.from is some(from) { @history.take_out(@original, from) }
   placement = @original.apply(step, serial)

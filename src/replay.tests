@@ -7,7 +7,10 @@ fn replayed(rows: [Row], session: Str) -> Replay {
   require Set.of(rows.map(row => row.id)).size == rows.size
 
   var replay = Replay.new(OldBoard.of(rows))
-  for change in sessions.parse(session) { replay.apply(change, rows.size + change.line) }
+  for change in sessions.parse(session) {
+    replay.apply(change, change.action, rows.size + change.line)
+  }
+
   replay
 }
 
@@ -205,9 +208,9 @@ test "a replay agrees with a simple model" (starts: [Start; 4], gestures: List<G
     change = gesture.as_edit(line)
     serial = rows.size + line
     if model.apply(change) {
-      replay.apply(change, serial)
+      replay.apply(change, change.action, serial)
     } else {
-      expect replay.apply(change, serial) fails _
+      expect replay.apply(change, change.action, serial) fails _
     }
 
     expect replay.board.notes.sorted_by(note => "{note.key}").map(note => note.id) == model.meant

@@ -9,16 +9,6 @@ pub data Edit {
   id: Text,
   action: Action,
   list: Text? = none,  // the name in `first in LIST` or `last in LIST`
-  is_arrival: Bool = false,
-}
-
-// A move between lists removes its note from one, and adds it to the other.
-pub fn Edit.departure(self) -> Edit { Edit { line: @line, id: @id, action: :remove } }
-
-// The second half of such a move, which is still shown as the move that the user made.
-pub fn Edit.arrival(self) -> Edit {
-  :move(spot) = @action else panic("only a move changes lists")
-  Edit { ..self, action: :add(spot), is_arrival: true }
 }
 
 pub data BadEdit { line: Int, problem: Text }
@@ -102,8 +92,8 @@ pub Edit is Shown {
     note = shlex.quote(@id)
     in_list = if @list is some(name) { " in {shlex.quote(name)}" } else { "" }
     match @action {
-      :add(spot) if not @is_arrival => "add {note} {spot}{in_list}"
-      :add(spot) | :move(spot) => "move {note} {spot}{in_list}"
+      :add(spot) => "add {note} {spot}{in_list}"
+      :move(spot) => "move {note} {spot}{in_list}"
       :remove => "remove {note}"
     }
   }
