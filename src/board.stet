@@ -95,7 +95,7 @@ pub spec fn Board.has(self, id: Str) -> Bool {
 
 spec fn Board.has_spot(self, id: Str, spot: Spot) -> Bool {
   match spot {
-    :first | :last => true
+    :first(_) | :last(_) => true
     :after(anchor) | :before(anchor) => anchor != id and @has(anchor)
   }
 }
@@ -110,8 +110,8 @@ pub spec fn Board.allows(self, id: Str, action: Action) -> Bool {
 
 pub spec fn Board.is_at(self, at: Int, spot: Spot) -> Bool {
   match spot {
-    :first => at == 0
-    :last => at == @notes.size - 1
+    :first(_) => at == 0
+    :last(_) => at == @notes.size - 1
     :after(anchor) => 0 < at <= @notes.size and @notes[at - 1].id == anchor
     :before(anchor) => 0 <= at + 1 < @notes.size and @notes[at + 1].id == anchor
   }
@@ -170,8 +170,8 @@ fn Board.plan(self, id: Str, action: Action) -> Step {
 // How many notes come before a spot.
 fn Board.gap_at(self, spot: Spot, moved: Str) -> Size {
   match spot {
-    :first => 0
-    :last => @notes.size
+    :first(_) => 0
+    :last(_) => @notes.size
     :after(anchor) => @find_anchor(anchor, moved) + 1
     :before(anchor) => @find_anchor(anchor, moved)
   }

@@ -59,8 +59,8 @@ pub fn lists_session(seed: Int) -> ListsSession {
   var model = ListsModel.new(rows), edits = List<Edit>()
   for attempt in 0..2 * tries {
     var change = random_edit(edit rng, mixed, model.oldest_first, edits), changed = model
-    if change.action is :add(:first | :last) | :move(:first | :last) {
-      change.list = names.get(rng.below(names.size + 1))
+    if edit change.action is :add(:first(list) | :last(list)) | :move(:first(list) | :last(list)) {
+      list = names.get(rng.below(names.size + 1))
     }
 
     if not changed.apply(change) { continue }
@@ -100,7 +100,7 @@ fn leaves_the_crowd(model: Model, id: Str) -> Bool {
 
 fn random_edit(edit rng: random.Rng, verbs: [Verb], ids: [Text], earlier: [Edit]) -> Edit {
   line = earlier.size + 1
-  id = rng.choice(ids) else return Edit { line, id: "n{line}", action: :add(:first) }
+  id = rng.choice(ids) else return Edit { line, id: "n{line}", action: :add(:first(none)) }
 
   // Dropping beside the latest note keeps narrowing the same gap.
   anchor = if earlier.last() is some(latest) and rng.chance(0.7) {
@@ -110,8 +110,8 @@ fn random_edit(edit rng: random.Rng, verbs: [Verb], ids: [Text], earlier: [Edit]
   }
 
   spot: Spot = match rng.below(20) {
-    0 => :first
-    1 => :last
+    0 => :first(none)
+    1 => :last(none)
     2..=10 => :after(anchor)
     else => :before(anchor)
   }

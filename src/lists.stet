@@ -32,11 +32,11 @@ pub spec fn Lists.has(self, id: Str) -> Bool {
 
 pub spec fn Lists.allows(self, change: Edit) -> Bool {
   match change.action {
-    :add(:first | :last) => not @has(change.id) and change.list is not none
+    :add(:first(list) | :last(list)) => not @has(change.id) and list is not none
     :add(:after(anchor) | :before(anchor)) => not @has(change.id) and @has(anchor)
     :move(:after(anchor) | :before(anchor)) =>
       @has(change.id) and anchor != change.id and @has(anchor)
-    :move(:first | :last) | :remove => @has(change.id)
+    :move(:first(_) | :last(_)) | :remove => @has(change.id)
   }
 }
 
@@ -44,11 +44,8 @@ pub spec fn Lists.allows(self, change: Edit) -> Bool {
 pub spec fn Lists.is_target(self, list: Str, change: Edit) -> Bool {
   (:add(spot) | :move(spot)) = change.action else return false
   match spot {
-    :first | :last => if change.list is some(named) {
-      list == named
-    } else {
-      @holds(list, change.id)
-    }
+    :first(some(named)) | :last(some(named)) => list == named
+    :first(none) | :last(none) => @holds(list, change.id)
     :after(anchor) | :before(anchor) => @holds(list, anchor)
   }
 }
@@ -191,7 +188,7 @@ fn Lists.apply_in(edit self, list: Str, change: Edit, action: Action, serial: In
   proved require if @replays.get(list) is some(replay) {
     replay.board.allows(change.id, action)
   } else {
-    action is :add(:first | :last)
+    action is :add(:first(_) | :last(_))
   }
 
   claim succeeds
@@ -238,7 +235,7 @@ fn Lists.destination(self, change: Edit) -> Text? {
 
   (:add(spot) | :move(spot)) = change.action else return none
   match spot {
-    :first | :last => change.list else home?.list else fail Refusal.no_list(id)
+    :first(list) | :last(list) => list else home?.list else fail Refusal.no_list(id)
     :after(anchor) | :before(anchor) => {
       if anchor == id { fail Refusal.beside_itself(id) }
       @homes.get(anchor)?.list else fail Refusal.missing(anchor)

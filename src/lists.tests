@@ -99,9 +99,10 @@ type Side = first | last | after | before
 data Gesture { verb: crowded.Verb, note: Pick, side: Side, anchor: Pick, list: ListPick? }
 
 fn Gesture.as_edit(self, line: Int) -> Edit {
+  list = @list.map(pick => "{pick}")
   spot: Spot = match @side {
-    :first => :first
-    :last => :last
+    :first => :first(list)
+    :last => :last(list)
     :after => :after("{@anchor}")
     :before => :before("{@anchor}")
   }
@@ -109,11 +110,10 @@ fn Gesture.as_edit(self, line: Int) -> Edit {
   action: Action = match @verb {
     :add => :add(spot)
     :move => :move(spot)
-    :remove => return Edit { line, id: "{@note}", action: :remove }
+    :remove => :remove
   }
 
-  list = if spot is :first | :last { @list.map(pick => "{pick}") } else { none }
-  Edit { line, id: "{@note}", action, list }
+  Edit { line, id: "{@note}", action }
 }
 
 test "any edits are made or refused as in the model" (

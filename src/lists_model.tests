@@ -29,7 +29,7 @@ pub fn ListsModel.apply(edit self, change: Edit) -> Bool {
   }
 
   to = match spot {
-    :first | :last => change.list else from else return false
+    :first(list) | :last(list) => list else from else return false
     :after(anchor) | :before(anchor) => {
       if anchor == change.id { return false }
       @list_of(anchor) else return false

@@ -48,8 +48,8 @@ pub fn Model.apply(edit self, change: Edit, ages: [Text] = []) -> Bool {
   }
 
   at = match spot {
-    :first => 0
-    :last => others.size
+    :first(_) => 0
+    :last(_) => others.size
     :after(anchor) => (others.find(anchor) else return false) + 1
     :before(anchor) => others.find(anchor) else return false
   }

@@ -185,8 +185,8 @@ data Gesture { verb: Verb, note: Pick, side: Side, anchor: Pick }
 
 fn Gesture.as_edit(self, line: Int) -> Edit {
   spot: Spot = match @side {
-    :first => :first
-    :last => :last
+    :first => :first(none)
+    :last => :last(none)
     :after => :after("{@anchor}")
     :before => :before("{@anchor}")
   }

@@ -1,7 +1,7 @@
 test "comments and blank lines are skipped, but counted" {
   expect parse("\u{feff}# Monday\r\n\r\nadd a first  # new\r\nmove a after \"b c\"\nremove first")
     == [
-      Edit { line: 3, id: "a", action: :add(:first) },
+      Edit { line: 3, id: "a", action: :add(:first(none)) },
       Edit { line: 4, id: "a", action: :move(:after("b c")) },
       Edit { line: 5, id: "first", action: :remove },
     ]
@@ -26,8 +26,8 @@ test "a line that isn't an edit is refused" {
 test "an edit may name a list only if there are lists" {
   session = "add in first in in\nmove a last in \"\"  # no name"
   expect parse(session, has_lists: true) == [
-    Edit { line: 1, id: "in", action: :add(:first), list: "in" },
-    Edit { line: 2, id: "a", action: :move(:last), list: "" },
+    Edit { line: 1, id: "in", action: :add(:first("in")) },
+    Edit { line: 2, id: "a", action: :move(:last("")) },
   ]
 
   expect parse(session) fails BadEdit { line: 1, .. }
@@ -51,14 +51,14 @@ test "only first and last take a list, and only its name may be empty" {
 
 test "an edit's list reads back as it's printed" {
   list = each("", "home", "old stuff", "it's", "#1", "in")
-  spot = each(Spot.first, Spot.last)
-  change = Edit { line: 1, id: "a", action: each(Action.add(spot), Action.move(spot)), list }
+  spot = each(Spot.first(list), Spot.last(list))
+  change = Edit { line: 1, id: "a", action: each(Action.add(spot), Action.move(spot)) }
   expect parse("{change}", has_lists: true) == [change]
 }
 
 test "an edit reads back as it's printed" {
   id = each("a", "a b", "it's", "#1", "é", "after")
-  spot: Spot = each(Spot.first, Spot.last, Spot.after(id), Spot.before(id))
+  spot: Spot = each(Spot.first(none), Spot.last(none), Spot.after(id), Spot.before(id))
   change = Edit { line: 1, id, action: each(Action.add(spot), Action.move(spot), Action.remove) }
   expect parse("{change}") == [change]
 }
