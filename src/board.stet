@@ -1,6 +1,7 @@
 // Notes in the order of their text keys.
+import ./exports { Row }
 import ./keys { Key }
-import ./old_board { OldBoard, Row }
+import ./old_board { OldBoard }
 import ./sessions { Action, Spot }
 import ./steps { Step, stepped }
 

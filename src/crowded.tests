@@ -1,9 +1,9 @@
 // Makes sessions that collide many times before the old app shows a wrong order, which would end
 // the search for collisions. Edits that are simply generated seldom get that far.
 import random
+import ./exports { Row }
 import ./lists_model { ListsModel }
 import ./model { Model }
-import ./old_board { Row }
 import ./sessions { Action, Edit, Spot }
 
 pub type Verb = add | move | remove

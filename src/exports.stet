@@ -1,22 +1,31 @@
-// Reads the old app's positions from CSV.
+// Reads the old app's notes from CSV, with their positions and any lists and stored keys.
 import csv
 import ./keys { Key }
-import ./old_board { Row }
+import ./old_app { Position }
+
+// A note as the old app exports it. `list` is empty if the lists aren't kept apart.
+pub data Row {
+  id: Text,
+  position: Position,
+  list: Text = "",
+  kept: Key? = none,  // the key that it already has
+  line: Int = 0,      // counts from 1 in a file
+}
 
 pub data BadExport { line: Int, problem: Text }
 
 const expected_header = "expected a header with the columns id and position"
 
 // Reads the columns id, position and any `list_column` and `key_column`, and ignores the others.
-pub fn read_positions(text: Str, list_column: Str? = none, key_column: Str? = none) -> List<Row> {
+pub fn parse(text: Str, list_column: Str? = none, key_column: Str? = none) -> List<Row> {
   claim if succeeds { result.all_distinct(row => row.id) }
 
-  read_rows(text, list_column, key_column) catch csv.ParseError(e) {
+  parse_rows(text, list_column, key_column) catch csv.ParseError(e) {
     fail BadExport { line: e.line, problem: "{e.kind.message()}" }
   }
 }
 
-fn read_rows(text: Str, list_column: Str?, key_column: Str?) -> List<Row> {
+fn parse_rows(text: Str, list_column: Str?, key_column: Str?) -> List<Row> {
   claim if succeeds { result.all_distinct(row => row.id) }
 
   // A named reader would refuse other columns that share a name.

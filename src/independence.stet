@@ -1,8 +1,9 @@
 // Proves that each list starts a replay with just the keys that it would get alone. None of this is
 // built.
 import ./board { Board }
+import ./exports { Row }
 import ./lists { Lists }
-import ./old_board { OldBoard, OldNote, Row }
+import ./old_board { OldBoard, OldNote }
 
 pub proof fn list_converts_as_if_alone(rows: [Row], name: Str) {
   require rows.all_distinct(row => row.id)

@@ -1,8 +1,9 @@
 // Converts an export to keys. A note that already has one keeps it.
 import ./board { Board, shows_same_order }
+import ./exports { Row }
 import ./fitting
 import ./keys { Key }
-import ./old_board { OldBoard, Row }
+import ./old_board { OldBoard }
 
 // Whether the kept keys sort as the user saw their notes: by position, and then by row.
 pub spec fn keys_fit(rows: [Row]) -> Bool {

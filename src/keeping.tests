@@ -1,7 +1,5 @@
-import ./exports
-
 fn rows_of(lines: [Str]) -> List<Row> {
-  exports.read_positions("id,list,position,key\n" + lines.join("\n"), "list", "key")
+  exports.parse("id,list,position,key\n" + lines.join("\n"), "list", "key")
 }
 
 fn shown(board: Board) -> Text { board.notes.map(note => "{note.id}={note.key}").join(" ") }

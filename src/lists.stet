@@ -1,6 +1,7 @@
 // Notes in several lists, each with its own keys, old positions and replay.
 import ./board { Board, Refusal, shows_same_order }
-import ./old_board { OldBoard, Row }
+import ./exports { Row }
+import ./old_board { OldBoard }
 import ./replay { Misplaced, Replay }
 import ./sessions { Action, Edit }
 

@@ -1,7 +1,7 @@
 // A model of the app with several lists. It searches all of them for a note, and knows a note's age
 // only by its place in one row of ids.
+import ./exports { Row }
 import ./model { Model }
-import ./old_board { Row }
 import ./sessions { Edit }
 
 pub data ListsModel { lists: Map<Text, Model>, oldest_first: List<Text> }

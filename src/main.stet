@@ -2,11 +2,10 @@
 import cli
 import io
 import system
-import ./exports
+import ./exports { Row }
 import ./keeping
 import ./keys { Key }
 import ./keys_csv { NamedBoard }
-import ./old_board { Row }
 import ./playback { Playback }
 import ./sessions { Edit }
 import ./ties
@@ -69,7 +68,7 @@ fn bad_line(file: cli.FileOrDash, line: Int, problem: Str) -> BadInput {
 // Returns the rows, and any warning about a tie among them.
 fn read_export(file: cli.FileOrDash, by: Str?, keep: Str? = none) -> (List<Row>, Text?) {
   text = read_text(file)
-  rows = exports.read_positions(text, by, keep) catch e { fail bad_line(file, e.line, e.problem) }
+  rows = exports.parse(text, by, keep) catch e { fail bad_line(file, e.line, e.problem) }
   drop(text)
   warning = warning_about_ties(file, rows)
   (rows, warning)

@@ -1,5 +1,5 @@
 // A model of the old app, which sorts a table of notes after each edit, and doesn't call Rust.
-import ./old_board { Row }
+import ./exports { Row }
 import ./sessions { Edit }
 
 // An edit that dropped a note between two others, which were `gap` apart.

@@ -1,16 +1,7 @@
 // Notes as the old app showed them: by position, with the older note first in a tie.
-import ./keys { Key }
+import ./exports { Row }
 import ./old_app { OldApp, Position }
 import ./steps { Step, stepped }
-
-// A note as the old app exports it. `list` is empty if the lists aren't kept apart.
-pub data Row {
-  id: Text,
-  position: Position,
-  list: Text = "",
-  kept: Key? = none,  // the key that it already has
-  line: Int = 0,      // counts from 1 in a file
-}
 
 // A note that was made later has a higher `serial`.
 pub data OldNote { id: Text, position: Position, serial: Int }

@@ -1,7 +1,8 @@
 // Replays a session's edits in order, in one list or with the lists kept apart.
+import ./exports { Row }
 import ./keys_csv { NamedBoard }
 import ./lists { Lists }
-import ./old_board { OldBoard, Row }
+import ./old_board { OldBoard }
 import ./replay { Replay }
 import ./report
 import ./sessions { Edit }

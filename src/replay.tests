@@ -1,6 +1,6 @@
 import ./crowded { Spacing, Verb }
+import ./exports { Row }
 import ./model { Model, ModelNote }
-import ./old_board { Row }
 import ./sessions { Action, Spot }
 
 fn replayed(rows: [Row], session: Str) -> Replay {

@@ -1,7 +1,7 @@
 // Finds notes that tie in an export. If it rounded their positions, the old app may have shown them
 // the other way round.
+import ./exports { Row }
 import ./old_app { Position }
-import ./old_board { Row }
 
 // The indexes of two rows.
 pub data Tie { above: Size, below: Size }
