@@ -8,8 +8,8 @@ pub data Row {
   id: Text,
   position: Position,
   list: Text = "",
-  kept: Key? = none,  // the key that it already has
-  line: Int = 0,      // counts from 1 in a file
+  stored: Key? = none,  // the key that it already has, which may not fit its place
+  line: Int = 0,        // counts from 1 in a file
 }
 
 pub data BadExport { line: Int, problem: Text }
@@ -56,7 +56,7 @@ fn parse_rows(text: Str, list_column: Str?, key_column: Str?) -> List<Row> {
       id,
       position,
       list: if list_at is some(at) { reader.row[at] } else { "" },
-      kept: if key_at is some(at) { read_kept(reader.row[at], line) } else { none },
+      stored: if key_at is some(at) { read_key(reader.row[at], line) } else { none },
       line,
     })
   }
@@ -64,7 +64,7 @@ fn parse_rows(text: Str, list_column: Str?, key_column: Str?) -> List<Row> {
   rows
 }
 
-fn read_kept(cell: Str, line: Int) -> Key? {
+fn read_key(cell: Str, line: Int) -> Key? {
   if cell.is_empty() { return none }
   Key.read(cell) else fail BadExport { line, problem: "the key {Key.misfit}" }
 }

@@ -49,7 +49,7 @@ test "an export is read just when it has one id and one position, whatever else 
 
 test "a key is read with its line, and an empty cell has none" {
   rows = parse("id,key,position\na,,1\n\nb,bn,2\nc,\"\",3\nd,\"z\",4", key_column: "key")
-  expect rows.map(row => row.kept.map(key => "{key} at {row.line}") else "none")
+  expect rows.map(row => row.stored.map(key => "{key} at {row.line}") else "none")
     == ["none", "bn at 4", "none", "z at 6"]
 }
 

@@ -1,17 +1,17 @@
 // Chooses the most stored keys that a list can keep. That's a longest increasing subsequence.
 import ./keys { Key, in_order, rises }
 
-pub spec fn key_count(cells: [Key?]) -> Int { cells.count(cell => cell is not none) }
+pub spec fn key_count(stored: [Key?]) -> Int { stored.count(key => key is not none) }
 
 // Whether emptying some of `stored` gives `left`, and that converts.
 pub spec fn is_choice(left: [Key?], stored: [Key?]) -> Bool {
   left.size == stored.size
-    and (every at, cell in left { cell is none or cell == stored[at] })
+    and (every at, key in left { key is none or key == stored[at] })
     and rises(left)
 }
 
-// A list's cells, from the top down, with as few of them emptied as will let its keys rise. Of two
-// choices that are as small, this keeps the highest key on which they differ.
+// A list's stored keys, from the top down, with as few of them emptied as will let the rest rise.
+// Of two choices that are as small, this keeps the highest key on which they differ.
 pub fn most_that_fit(stored: [Key?]) -> List<Key?> {
   claim is_choice(result, stored)
   claim every other: [Key?] {
@@ -21,7 +21,7 @@ pub fn most_that_fit(stored: [Key?]) -> List<Key?> {
   lengths = chain_lengths(stored)
   longest = lengths.max() else 0
   var left = List<Key?>(), wanted = longest
-  for at, cell in stored {
+  for at, key in stored {
     invariant left.size == at and is_choice(left, stored[..at])
     invariant key_count(left) + wanted == longest and wanted >= 0
     invariant wanted == 0 or any below in at..stored.size {
@@ -29,8 +29,8 @@ pub fn most_that_fit(stored: [Key?]) -> List<Key?> {
     }
 
     // Keys whose chains are as long never rise, so the first has the greatest key, and it fits.
-    if cell is not none and lengths[at] == wanted {
-      left.push(cell)
+    if key is not none and lengths[at] == wanted {
+      left.push(key)
       wanted -= 1
     } else {
       left.push(none)

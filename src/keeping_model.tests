@@ -1,17 +1,19 @@
-// What `convert --keep` should give one list, from the ticket's words and the other commands.
+// What `convert --keep` should give one list, by README.md's rules. It gets its keys from `between`
+// and a plain `convert`.
 import server/scenarios { run_command }
 
-// `cells` are in the order that the user saw. Returns none if they can't be kept in that order.
-pub fn keys_for(cells: [Text]) -> List<Text>? {
-  kept = cells.filter(cell => cell != "")
-  if not kept.is_sorted() or Set.of(kept).size < kept.size { return none }
-  if kept.is_empty() { return plain_keys(cells.size) }
+// `stored` has each note's key, or "", in the order that the user saw. Returns none if the keys
+// don't rise.
+pub fn keys_for(stored: [Text]) -> List<Text>? {
+  given = stored.filter(key => key != "")
+  if not given.is_sorted() or Set.of(given).size < given.size { return none }
+  if given.is_empty() { return plain_keys(stored.size) }
 
   var keys = List<Text>()
-  for at, cell in cells {
+  for at, key in stored {
     after = if at > 0 { "--after {keys[at - 1]}" } else { "" }
-    before = cells[at..].first_where(below => below != "").map(key => "--before {key}") else ""
-    keys.push(if cell != "" { cell } else { run_command("between {after} {before}").stdout.trim() })
+    before = stored[at..].first_where(below => below != "").map(next => "--before {next}") else ""
+    keys.push(if key != "" { key } else { run_command("between {after} {before}").stdout.trim() })
   }
 
   keys
@@ -24,21 +26,21 @@ fn plain_keys(count: Size) -> List<Text> {
     .map(line => Text(line.cut(',').1 else ""))
 }
 
-// The places of the cells that a refusal should name. This tries every choice that would convert.
-pub fn cells_to_empty(cells: [Text]) -> List<Int> {
+// The places of the keys that a refusal should name. This tries every choice that would convert.
+pub fn places_to_empty(stored: [Text]) -> List<Int> {
   var choices: List<List<Text>> = [[]]
-  for cell in cells {
+  for key in stored {
     choices = choices.flat_map(choice => {
       var longer: List<List<Text>> = [choice + [Text("")]]
-      if cell != "" and choice.all(above => above < cell) { longer.push(choice + [cell]) }
+      if key != "" and choice.all(above => above < key) { longer.push(choice + [key]) }
       longer
     })
   }
 
   // Of two that are as small, the one that keeps the highest key on which they differ sorts first.
   best = choices
-      .map(choice => choice.map(cell => cell == ""))
+      .map(choice => choice.map(key => key == ""))
       .min_by(is_empty => (is_empty.count(it_is => it_is), is_empty))
     else panic("all can be emptied")
-  List.filled_by(cells.size, at => at).filter(at => best[at] and cells[at] != "")
+  List.filled_by(stored.size, at => at).filter(at => best[at] and stored[at] != "")
 }

@@ -175,87 +175,87 @@ pub fn spread(count: Size) -> List<Key> {
   keys
 }
 
-// A kept key doesn't sort after one above it.
+// A stored key doesn't sort after one above it.
 pub data OutOfOrder {}
 
-pub spec fn rises(kept: [Key?]) -> Bool {
-  every j in 0..kept.size {
+pub spec fn rises(stored: [Key?]) -> Bool {
+  every j in 0..stored.size {
     every i in 0..j {
-      if kept[i] is some(above) and kept[j] is some(below) { above.letters < below.letters }
+      if stored[i] is some(above) and stored[j] is some(below) { above.letters < below.letters }
     }
   }
 }
 
-// Whether each missing key is what `between` gives for the key above it and the next kept one.
-spec fn fills_gaps(keys: [Key], kept: [Key?]) -> Bool {
+// Whether each missing key is what `between` gives for the key above it and the next stored one.
+spec fn fills_gaps(keys: [Key], stored: [Key?]) -> Bool {
   every at, key in keys {
-    if at < kept.size and kept[at] is none {
-      in_order(keys.get(at - 1), next_kept(kept, at))
-        and key == between(keys.get(at - 1), next_kept(kept, at))
+    if at < stored.size and stored[at] is none {
+      in_order(keys.get(at - 1), next_stored(stored, at))
+        and key == between(keys.get(at - 1), next_stored(stored, at))
     }
   }
 }
 
-proof fn next_kept_skips_gap(kept: [Key?], from: Int, to: Int) {
-  require 0 <= from <= to <= kept.size, every at in from..to { kept[at] is none }
-  claim next_kept(kept, from) == next_kept(kept, to)
+proof fn next_stored_skips_gap(stored: [Key?], from: Int, to: Int) {
+  require 0 <= from <= to <= stored.size, every at in from..to { stored[at] is none }
+  claim next_stored(stored, from) == next_stored(stored, to)
   decreases to - from
 
-  if from < to { next_kept_skips_gap(kept, from + 1, to) }
+  if from < to { next_stored_skips_gap(stored, from + 1, to) }
 }
 
-// The first kept key at this place or below it.
-spec fn next_kept(kept: [Key?], from: Int) -> Key? {
-  decreases kept.size - from
+// The first stored key at this place or below it.
+spec fn next_stored(stored: [Key?], from: Int) -> Key? {
+  decreases stored.size - from
 
-  if not (0 <= from < kept.size) { return none }
-  kept[from] else next_kept(kept, from + 1)
+  if not (0 <= from < stored.size) { return none }
+  stored[from] else next_stored(stored, from + 1)
 }
 
-// Keys for a whole list, some of whose notes already have one. The others are filled in from the
-// top down.
-pub fn filled(kept: [Key?]) -> List<Key> {
-  claim succeeds == rises(kept)
-  claim if succeeds { result.size == kept.size }
+// Keys for a whole list. `stored` has each note's key, or none, from the top down, and the missing
+// ones are made in that order.
+pub fn filled(stored: [Key?]) -> List<Key> {
+  claim succeeds == rises(stored)
+  claim if succeeds { result.size == stored.size }
   claim if succeeds {
-    every at, cell in kept { cell is none or cell == result[at] }
+    every at, key in stored { key is none or key == result[at] }
   }
 
-  // Whatever was kept, the keys sort in the list's order, with no ties.
+  // Whatever was stored, the keys sort in the list's order, with no ties.
   claim if succeeds {
     every j in 0..result.size {
       every i in 0..j { result[i].letters < result[j].letters }
     }
   }
 
-  claim if kept.all(key => key is none) {
-    succeeds and result == spread(kept.size)
+  claim if stored.all(key => key is none) {
+    succeeds and result == spread(stored.size)
   } else if succeeds {
-    fills_gaps(result, kept)
+    fills_gaps(result, stored)
   }
 
-  if kept.all(key => key is none) { return spread(kept.size) }
+  if stored.all(key => key is none) { return spread(stored.size) }
 
   var keys = List<Key>()
-  for at, cell in kept {
-    invariant keys.size <= at and (keys.is_empty() or kept[keys.size - 1] is not none)
-    invariant every i in keys.size..at { kept[i] is none }
-    invariant every i, made in keys { kept[i] is none or kept[i] == made }
+  for at in 0..stored.size {
+    invariant keys.size <= at and (keys.is_empty() or stored[keys.size - 1] is not none)
+    invariant every i in keys.size..at { stored[i] is none }
+    invariant every i, made in keys { stored[i] is none or stored[i] == made }
     invariant every j in 0..keys.size {
       every i in 0..j { keys[i].letters < keys[j].letters }
     }
 
-    invariant fills_gaps(keys, kept)
+    invariant fills_gaps(keys, stored)
 
-    key = cell else continue
+    key = stored[at] else continue
     if not in_order(keys.last(), key) { fail OutOfOrder {} }
     while keys.size < at { keys.push(between(keys.last(), key)) }
 
     keys.push(key)
   }
 
-  while keys.size < kept.size {
-    proof next_kept_skips_gap(kept, keys.size, kept.size)
+  while keys.size < stored.size {
+    proof next_stored_skips_gap(stored, keys.size, stored.size)
     keys.push(between(keys.last(), none))
   }
 

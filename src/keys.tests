@@ -98,22 +98,22 @@ test "a zigzag grows no faster where a counter has just begun" {
 }
 
 // A dash stands for a note with no key.
-fn text_filled(cells: Str) -> Text {
-  filled(cells.words().map(cell => Key.read(cell))).map(made => "{made}").join(" ")
+fn text_filled(stored: Str) -> Text {
+  filled(stored.words().map(word => Key.read(word))).map(made => "{made}").join(" ")
 }
 
-test "missing keys are filled in from the top down, around the kept ones" {
+test "missing keys are filled in from the top down, around the stored ones" {
   expect text_filled("e k - q w") == "e k n q w"
   expect text_filled("- - e - - f w - -") == "c d e en et f w y z"
   expect text_filled("b bb zz") == "b bb zz"
 }
 
-test "a list with no kept key is spread evenly" {
+test "a list with no stored key is spread evenly" {
   expect text_filled("- - -") == "f n v"
   expect text_filled("") == ""
 }
 
-test "kept keys that fall or repeat are refused" {
+test "stored keys that fall or repeat are refused" {
   expect text_filled(each("b q k", "- k k", "q - - k b", "k - - k -")) fails OutOfOrder {}
 }
 

@@ -3,7 +3,7 @@ import cli
 import io
 import system
 import ./exports { Row }
-import ./keeping
+import ./conversion
 import ./keys { Key }
 import ./keys_csv { NamedBoard }
 import ./playback { Playback }
@@ -92,7 +92,7 @@ fn say(message: Str) { Log.line("room: {system.unquoted_line(message)}") }
 
 fn run_convert(positions: cli.FileOrDash, options: Converting) -> Answer {
   (rows, warning) = read_export(positions, options.by, options.keep)
-  boards = keeping.converted_by_list(rows) catch refusal {
+  boards = conversion.converted_by_list(rows) catch refusal {
     fail BadInput { reasons: refusal.to_empty.map(row => advice(positions, row)) }
   }
 
@@ -100,9 +100,9 @@ fn run_convert(positions: cli.FileOrDash, options: Converting) -> Answer {
   Answer { output: keys_csv.write(lists, has_lists: options.by is not none), warning }
 }
 
-fn advice(file: cli.FileOrDash, misfit: Row) -> Text {
-  key = misfit.kept else panic("a misfit has a key")
-  at_line(file, misfit.line, "empty the key of {misfit.id}, since {key} doesn't fit its place")
+fn advice(file: cli.FileOrDash, row: Row) -> Text {
+  key = row.stored else panic("only a stored key needs emptying")
+  at_line(file, row.line, "empty the key of {row.id}, since {key} doesn't fit its place")
 }
 
 fn is_stdin(file: cli.FileOrDash) -> Bool { file.text() is "-" | "/dev/stdin" | "/dev/fd/0" }

@@ -1208,7 +1208,7 @@ test "convert --keep names the keys to empty in all lists, and keeps the highest
 fn notes_to_empty(notes: [StoredNote]) -> List<StoredNote> {
   notes.group_by(note => note.list).values().flat_map(own => {
     shown = own.sorted_by(note => note.position.rank)
-    keeping_model.cells_to_empty(shown.map(note => note.key)).map(at => shown[at])
+    keeping_model.places_to_empty(shown.map(note => note.key)).map(at => shown[at])
   })
 }
 

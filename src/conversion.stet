@@ -5,13 +5,13 @@ import ./fitting
 import ./keys { Key }
 import ./old_board { OldBoard }
 
-// Whether the kept keys sort as the user saw their notes: by position, and then by row.
+// Whether the stored keys sort as the user saw their notes: by position, and then by row.
 pub spec fn keys_fit(rows: [Row]) -> Bool {
   opaque
 
   every j in 0..rows.size {
     every i in 0..j {
-      if rows[i].kept is some(older) and rows[j].kept is some(newer) {
+      if rows[i].stored is some(older) and rows[j].stored is some(newer) {
         older.letters != newer.letters
           and (older.letters < newer.letters) == (rows[i].position <= rows[j].position)
       }
@@ -34,7 +34,7 @@ pub fn converted(take rows: List<Row>) -> Board {
   claim if succeeds {
     every row in rows {
       any note in result.notes {
-        note.id == row.id and (row.kept is none or row.kept == note.key)
+        note.id == row.id and (row.stored is none or row.stored == note.key)
       }
     }
   }
@@ -42,17 +42,17 @@ pub fn converted(take rows: List<Row>) -> Board {
   // The other notes get the keys that fill the gaps.
   claim if succeeds {
     every at, note in result.notes {
-      note.key == keys.filled(OldBoard.of(rows).notes.map(shown => rows[shown.serial].kept))[at]
+      note.key == keys.filled(OldBoard.of(rows).notes.map(shown => rows[shown.serial].stored))[at]
     }
   }
 
-  claim if rows.all(row => row.kept is none) {
+  claim if rows.all(row => row.stored is none) {
     succeeds and result.notes == Board.converted(OldBoard.of(rows)).notes
   }
 
   original = OldBoard.of(rows)
-  filled = keys.filled(original.notes.map(note => rows[note.serial].kept)) catch _ {
-    fail KeysDontFit { to_empty: misfits_of_list(rows).map(at => rows[at]) }
+  filled = keys.filled(original.notes.map(note => rows[note.serial].stored)) catch _ {
+    fail KeysDontFit { to_empty: rows_to_empty(rows).map(at => rows[at]) }
   }
 
   drop(rows)  // This lowers the peak of memory.
@@ -118,11 +118,11 @@ fn split_by_list(take rows: List<Row>) -> List<(Text, List<Row>)> {
 
 spec fn emptied(rows: [Row], named: [Int]) -> [Row] {
   range_list(0, rows.size)
-    .map(at => Row { ..rows[at], kept: if named.has(at) { none } else { rows[at].kept } })
+    .map(at => Row { ..rows[at], stored: if named.has(at) { none } else { rows[at].stored } })
 }
 
 // Returns the indexes of the rows, which are one list's.
-fn misfits_of_list(rows: [Row]) -> List<Int> {
+fn rows_to_empty(rows: [Row]) -> List<Int> {
   // Emptying just these keys lets the list convert, and emptying fewer wouldn't do.
   claim keys_fit(emptied(rows, result))
   claim every other: [Int] {
@@ -130,7 +130,7 @@ fn misfits_of_list(rows: [Row]) -> List<Int> {
   }
 
   shown = OldBoard.of(rows).notes.map(note => note.serial)
-  stored = shown.map(at => rows[at].kept)
+  stored = shown.map(at => rows[at].stored)
   left = fitting.most_that_fit(stored)
   var found = List<Int>()
   for place, at in shown {
@@ -146,45 +146,45 @@ fn misfits_of_list(rows: [Row]) -> List<Int> {
   prove every other: [Int] {
     if keys_fit(emptied(rows, other)) { other.size >= found.size }
   } by {
-    spec cells = shown.map(at => emptied(rows, other)[at].kept)
-    prove if keys_fit(emptied(rows, other)) { fitting.is_choice(cells, stored) }
-    each_name_empties_one_key(shown, stored, cells, other)
+    spec other_left = shown.map(at => emptied(rows, other)[at].stored)
+    prove if keys_fit(emptied(rows, other)) { fitting.is_choice(other_left, stored) }
+    each_name_empties_one_key(shown, stored, other_left, other)
   }
 
   found
 }
 
-proof fn each_name_empties_one_key(shown: [Int], stored: [Key?], cells: [Key?], named: [Int]) {
-  require shown.all_distinct(at => at), stored.size == shown.size, cells.size == shown.size
-  require every place, at in shown { named.has(at) or cells[place] == stored[place] }
-  claim fitting.key_count(stored) <= fitting.key_count(cells) + named.size
+proof fn each_name_empties_one_key(shown: [Int], stored: [Key?], left: [Key?], named: [Int]) {
+  require shown.all_distinct(at => at), stored.size == shown.size, left.size == shown.size
+  require every place, at in shown { named.has(at) or left[place] == stored[place] }
+  claim fitting.key_count(stored) <= fitting.key_count(left) + named.size
   decreases named.size
 
   if named.is_empty() { return }
   if shown.find(named[0]) is some(place) {
-    each_name_empties_one_key(shown, stored, cells.with_item_at(place, stored[place]), named[1..])
+    each_name_empties_one_key(shown, stored, left.with_item_at(place, stored[place]), named[1..])
   } else {
-    each_name_empties_one_key(shown, stored, cells, named[1..])
+    each_name_empties_one_key(shown, stored, left, named[1..])
   }
 }
 
 // Storing the keys that a conversion gave, with `--keep` or without, and converting again gives the
 // same notes and keys.
-pub proof fn converting_again_changes_nothing(rows: [Row], first: Board, stored: [Row]) {
+pub proof fn converting_again_changes_nothing(rows: [Row], first: Board, with_keys: [Row]) {
   require rows.all_distinct(row => row.id), shows_same_order(first, OldBoard.of(rows))
-  require stored.size == rows.size
-  require every at, row in stored {
+  require with_keys.size == rows.size
+  require every at, row in with_keys {
     row.id == rows[at].id
       and identical(row.position, rows[at].position)
-      and any note in first.notes { note.id == row.id and row.kept == note.key }
+      and any note in first.notes { note.id == row.id and row.stored == note.key }
   }
 
-  claim keys_fit(stored)
-  claim if converted(stored) returns again { again.notes == first.notes }
+  claim keys_fit(with_keys)
+  claim if converted(with_keys) returns again { again.notes == first.notes }
 
   // Keys play no part in the old order, so each note is in the same place as before.
   original = OldBoard.of(rows)
-  prove identical(old_board.numbered(stored), old_board.numbered(rows))
-  prove identical(OldBoard.of(stored).notes, original.notes)
+  prove identical(old_board.numbered(with_keys), old_board.numbered(rows))
+  prove identical(OldBoard.of(with_keys).notes, original.notes)
   prove first.has_distinct_ids()
 }
