@@ -10,10 +10,10 @@ pub type Verb = add | move | remove
 pub type Spacing = similar | lopsided
 
 // `model` has made all of the edits.
-pub data Session { rows: List<Row>, edits: List<Edit>, model: Model }
+pub data Session<M> { rows: List<Row>, edits: List<Edit>, model: M }
 
 pub fn Session.export(self) -> Text {
-  "id,position\n" + @rows.map(row => "{row.id},{row.position}\n").join("")
+  "id,notebook,position\n" + @rows.map(row => "{row.id},{row.list},{row.position}\n").join("")
 }
 
 pub fn Session.text(self) -> Text { @edits.map(change => "{change}\n").join("") }
@@ -23,7 +23,7 @@ pub const mixed: List<Verb> = [:add, :add, :add, :move, :move, :remove]
 const tries = 80
 
 // Each edit's verb is one of `verbs`. Only the last few tries may leave a note in the wrong place.
-pub fn session(seed: Int, verbs: [Verb], spacing: Spacing = :similar) -> Session {
+pub fn session(seed: Int, verbs: [Verb], spacing: Spacing = :similar) -> Session<Model> {
   var rng = random.new(u64(seed))
   rows = match spacing {
     :similar => crowded_rows(edit rng)
@@ -44,11 +44,9 @@ pub fn session(seed: Int, verbs: [Verb], spacing: Spacing = :similar) -> Session
   Session { rows, edits, model }
 }
 
-pub data ListsSession { rows: List<Row>, edits: List<Edit>, model: ListsModel }
-
 // Three crowded lists whose rows are interleaved, and one that an edit may start. Only the second
 // half of the tries may stop a list.
-pub fn lists_session(seed: Int) -> ListsSession {
+pub fn lists_session(seed: Int) -> Session<ListsModel> {
   var rng = random.new(u64(seed)), rows = List<Row>()
   names: List<Text> = ["home", "", "old stuff", "new"]
   for at, list in names[..3] {
@@ -74,7 +72,7 @@ pub fn lists_session(seed: Int) -> ListsSession {
     edits.push(change)
   }
 
-  ListsSession { rows, edits, model }
+  Session { rows, edits, model }
 }
 
 // Three notes in any order, with at most 32 floats in a gap.

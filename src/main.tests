@@ -10,6 +10,25 @@ fn is_refused(result: CommandResult, message: Str) -> Bool {
   result.exit_code == 2 and result.stdout == "" and result.stderr.contains(message)
 }
 
+// Runs a command with an export in notes.csv.
+fn run_on(export: Str, arguments: Str, input: Str = "") -> CommandResult {
+  write_file("notes.csv", export)
+  run_command(arguments, input: input)
+}
+
+fn convert(export: Str, options: Str = "") -> CommandResult {
+  run_on(export, "convert notes.csv {options}")
+}
+
+fn replay(export: Str, session: Str, options: Str = "") -> CommandResult {
+  run_on(export, "replay - --from notes.csv {options}", input: session)
+}
+
+fn tie_warning(place: Str, below: Str, above: Str, above_line: Int) -> Text {
+  "room: {place}: {below} ties with {above} (line {above_line}). "
+    + "If the export rounded its positions, the order may be wrong\n"
+}
+
 test "between prints a key" with scenarios {
   with_tool(() => {
     expect run_command("between") == CommandResult { stdout: "n\n" }
@@ -39,10 +58,10 @@ test "lost output is reported" with scenarios {
 test "convert keeps the order that the user saw, with ties in the order of their rows"
     with scenarios {
   with_tool(() => {
-    write_file("old.csv", "id,position\nzoo,2048\n\"milk, eggs\",1024\nbank,2048\n")
-    expect run_command("convert old.csv") == CommandResult {
+    export = "id,position\nzoo,2048\n\"milk, eggs\",1024\nbank,2048\n"
+    expect convert(export) == CommandResult {
       stdout: "id,key\n\"milk, eggs\",f\nzoo,n\nbank,v\n",
-      stderr: tie_warning("old.csv:4", "bank", "zoo", 2),
+      stderr: tie_warning("notes.csv:4", "bank", "zoo", 2),
     }
 
     expect run_command("convert -", input: "id,position\n") == CommandResult { stdout: "id,key\n" }
@@ -89,30 +108,26 @@ test "convert agrees with a simple model" (positions: List<Spelling>) with scena
 
 test "convert says what's wrong with its input" with scenarios {
   with_tool(() => {
-    write_file("twice.csv", "id,position\na,1\na,2\n")
-    expect run_command("convert twice.csv")
-      == CommandResult { exit_code: 2, stderr: "room: twice.csv:3: there's already a note a\n" }
+    expect convert("id,position\na,1\na,2\n")
+      == CommandResult { exit_code: 2, stderr: "room: notes.csv:3: there's already a note a\n" }
     expect is_refused(run_command("convert missing.csv"), "no such file")
     expect is_refused(run_command("convert -", input: [0xff]), "isn't UTF-8")
   })
 }
 
 test "convert --by prints each list in its own order" with scenarios {
+  export = """
+    id,title,notebook,position
+    plan,Plan,work,2048
+    tea,Tea,"home, old",1024
+    idea,Idea,,5
+    call,Call,work,1024
+    milk,Milk,"home, old",1024
+    memo,Memo,Work,1024
+    bill,Bill,work,3072
+    """
   with_tool(() => {
-    write_file(
-      "notes.csv",
-      """
-        id,title,notebook,position
-        plan,Plan,work,2048
-        tea,Tea,"home, old",1024
-        idea,Idea,,5
-        call,Call,work,1024
-        milk,Milk,"home, old",1024
-        memo,Memo,Work,1024
-        bill,Bill,work,3072
-        """,
-    )
-    expect run_command("convert notes.csv --by notebook") == CommandResult {
+    expect convert(export, "--by notebook") == CommandResult {
       stdout: """
         id,list,key
         call,work,f
@@ -169,16 +184,13 @@ test "each list converts to just the keys that it would get alone" (
 
 test "convert --by names a column that it can't use" with scenarios {
   with_tool(() => {
-    write_file("notes.csv", "id,notebook,position,tag,tag\nmilk,home,1,a,b\nmilk,work,1,a,b\n")
-    expect is_refused(
-      run_command("convert notes.csv --by folder"),
-      ":1: there's no column called folder",
-    )
+    export = "id,notebook,position,tag,tag\nmilk,home,1,a,b\nmilk,work,1,a,b\n"
+    expect is_refused(convert(export, "--by folder"), ":1: there's no column called folder")
     expect is_refused(run_command("convert - --by folder"), ":1: there's no column called folder")
-    expect is_refused(run_command("convert notes.csv --by Notebook"), "no column called Notebook")
-    expect is_refused(run_command("convert notes.csv --by tag"), ":1: two columns are called tag")
+    expect is_refused(convert(export, "--by Notebook"), "no column called Notebook")
+    expect is_refused(convert(export, "--by tag"), ":1: two columns are called tag")
     column = each("id", "position")
-    expect is_refused(run_command("convert notes.csv --by {column}"), "can't be id or position")
+    expect is_refused(convert(export, "--by {column}"), "can't be id or position")
   })
 }
 
@@ -191,18 +203,13 @@ test "an id can't be in two lists" with scenarios {
   })
 }
 
-fn convert(export: Str, options: Str) -> CommandResult {
-  write_file("notes.csv", export)
-  run_command("convert notes.csv {options}")
-}
-
 const groceries = "id,position,key\nmilk,1024,e\nbread,2048,k\ntea,3072,q\nrice,4096,w\njam,2560,\n"
 
 test "convert keeps stored keys, but only with --keep" with scenarios {
   with_tool(() => {
     expect convert(groceries, "--keep key")
       == CommandResult { stdout: "id,key\nmilk,e\nbread,k\njam,n\ntea,q\nrice,w\n" }
-    expect convert(groceries, "")
+    expect convert(groceries)
       == CommandResult { stdout: "id,key\nmilk,d\nbread,i\njam,n\ntea,s\nrice,x\n" }
     expect convert("id,position,key\n", "--keep key") == CommandResult { stdout: "id,key\n" }
   })
@@ -355,8 +362,7 @@ test "convert --keep agrees with a model, and gives the same again once its keys
 
 test "replay doesn't take --keep" with scenarios {
   with_tool(() => {
-    write_file("notes.csv", groceries)
-    expect is_refused(run_command("replay - --from notes.csv --keep key"), "--keep")
+    expect is_refused(replay(groceries, "", "--keep key"), "--keep")
   })
 }
 
@@ -417,8 +423,7 @@ test "storage counts the converted keys of notes that no edit touched" with scen
   for number in 0..626 { export.add("{number},{number}\n") }
 
   with_tool(() => {
-    write_file("old.csv", export)
-    expect run_command("replay - --from old.csv").stdout.ends_with("""
+    expect replay(export, "").stdout.ends_with("""
       Storage: the new keys take 1,878 bytes, where old positions take 5,008 bytes.
         A key averages 3.0 bytes, and the longest has 3.
 
@@ -428,8 +433,7 @@ test "storage counts the converted keys of notes that no edit touched" with scen
 
 test "replay reports a collision that the user didn't see" with scenarios {
   with_tool(() => {
-    write_file("old.csv", "id,position\na,1e20\n")
-    result = run_command("replay - --from old.csv", input: "add b last")
+    result = replay("id,position\na,1e20\n", "add b last")
     expect result.exit_code == 0 and result.stdout.contains("Every tie fell the right way")
     expect result.stdout.contains("isn't after a (100000000000000000000).")
   })
@@ -437,8 +441,7 @@ test "replay reports a collision that the user didn't see" with scenarios {
 
 test "a collision at the top of the list names the note that it should be before" with scenarios {
   with_tool(() => {
-    write_file("old.csv", "id,position\na,1e20\n")
-    expect run_command("replay - --from old.csv", input: "add b first") == CommandResult {
+    expect replay("id,position\na,1e20\n", "add b first") == CommandResult {
       exit_code: 1,
       stdout: """
         Replayed 1 edit, leaving 2 notes.
@@ -460,8 +463,8 @@ test "a collision at the top of the list names the note that it should be before
 
 test "a note that wrongly shows at the top isn't said to be after another" with scenarios {
   with_tool(() => {
-    write_file("old.csv", "id,position\na,-1.5e308\nz,-1e308\n")
-    result = run_command("replay - --from old.csv", input: "add b before z")
+    export = "id,position\na,-1.5e308\nz,-1e308\n"
+    result = replay(export, "add b before z")
     expect result.exit_code == 1 and result.stdout.contains("Its old position is -Infinity,")
     expect result.stdout.contains("It belongs in place 2, but the old app shows it in place 1.\n")
   })
@@ -469,9 +472,9 @@ test "a note that wrongly shows at the top isn't said to be after another" with 
 
 test "replay reports the first wrongly ordered note, and goes on with the keys" with scenarios {
   with_tool(() => {
-    write_file("old.csv", "id,position\nmilk,7\nbrown bread,7\n")
+    export = "id,position\nmilk,7\nbrown bread,7\n"
     write_file("session", "add eggs after milk\nadd jam after eggs\n")
-    expect run_command("replay session --from old.csv") == CommandResult {
+    expect run_on(export, "replay session --from notes.csv") == CommandResult {
       exit_code: 1,
       stdout: """
         Replayed 2 edits, leaving 4 notes.
@@ -487,22 +490,22 @@ test "replay reports the first wrongly ordered note, and goes on with the keys" 
           A key averages 1.0 bytes, and the longest has 1.
 
         """,
-      stderr: tie_warning("old.csv:3", "brown bread", "milk", 2),
+      stderr: tie_warning("notes.csv:3", "brown bread", "milk", 2),
     }
 
-    expect run_command("replay session --from old.csv --keys") == CommandResult {
+    expect run_on(export, "replay session --from notes.csv --keys") == CommandResult {
       exit_code: 1,
       stdout: "id,key\nmilk,h\neggs,n\njam,q\nbrown bread,t\n",
-      stderr: tie_warning("old.csv:3", "brown bread", "milk", 2),
+      stderr: tie_warning("notes.csv:3", "brown bread", "milk", 2),
     }
   })
 }
 
 test "replay lists each edit that led to a collision once" with scenarios {
   with_tool(() => {
-    write_file("old.csv", "id,position\na,1\nz,1.0000000000000004\n")
+    export = "id,position\na,1\nz,1.0000000000000004\n"
     session = "add b after a\nadd y last\nadd c after a\nadd d after a\n"
-    expect run_command("replay - --from old.csv", input: session).stdout.contains("""
+    expect replay(export, session).stdout.contains("""
       Collision at line 3: add c after a
         Its old position is 1, which isn't between a (1) and b (1.0000000000000002).
         These edits narrowed the gap:
@@ -520,9 +523,9 @@ test "replay lists each edit that led to a collision once" with scenarios {
 test "a later collision refers back to the causes that it shares with an earlier one"
     with scenarios {
   with_tool(() => {
-    write_file("old.csv", "id,position\na,1\nz,1.0000000000000009\n")
+    export = "id,position\na,1\nz,1.0000000000000009\n"
     session = "add b after a\nadd c after a\nadd d after a\nadd e after b\nadd f before z\n"
-    expect run_command("replay - --from old.csv", input: session).stdout.contains("""
+    expect replay(export, session).stdout.contains("""
       Collision at line 3: add d after a
         Its old position is 1, which isn't between a (1) and c (1.0000000000000002).
         These edits narrowed the gap:
@@ -545,8 +548,7 @@ test "a moved note keeps its age, so it shows above a younger one that it ties w
     with scenarios {
   session = "add tea after milk\nadd oil after milk\nmove jam after milk\n"
   with_tool(() => {
-    write_file("notes.csv", jam_is_oldest)
-    expect run_command("replay - --from notes.csv", input: session) == CommandResult {
+    expect replay(jam_is_oldest, session) == CommandResult {
       exit_code: 1,
       stdout: """
         Replayed 3 edits, leaving 5 notes.
@@ -577,8 +579,7 @@ test "a note that's removed and added again is the youngest" with scenarios {
     add rice after milk
     """
   with_tool(() => {
-    write_file("notes.csv", jam_is_oldest)
-    expect run_command("replay - --from notes.csv", input: session) == CommandResult {
+    expect replay(jam_is_oldest, session) == CommandResult {
       exit_code: 1,
       stdout: """
         Replayed 5 edits, leaving 6 notes.
@@ -603,11 +604,6 @@ test "a note that's removed and added again is the youngest" with scenarios {
         """,
     }
   })
-}
-
-fn replay_crowded(session: crowded.Session, options: Str) -> CommandResult {
-  write_file("old.csv", session.export())
-  run_command("replay - --from old.csv {options}", input: session.text())
 }
 
 // The number at the start of a text.
@@ -645,7 +641,7 @@ test "the report leads to every cause of each collision, and spells out no edit 
   session = crowded.session(each(0..100), crowded.mixed)
   collisions = session.model.collisions
   with_tool(() => {
-    report = replay_crowded(session, "").stdout
+    report = replay(session.export(), session.text()).stdout
     expect read_chains(report)
       == collisions.map(found => found.causes.map(cause => cause.change.line) + [found.line])
 
@@ -661,14 +657,15 @@ test "the command makes every edit, and reports the storage of the keys that it 
     with scenarios {
   session = crowded.session(each(0..40), crowded.mixed)
   with_tool(() => {
-    rows = replay_crowded(session, "--keys").stdout
+    rows = replay(session.export(), session.text(), "--keys").stdout
       .lines()[1..]
       .map(line => line.split(',').map(cell => Text(cell)))
     expect rows.map(row => row[0]) == session.model.meant
     for at in 1..rows.size { expect rows[at - 1][1] < rows[at][1] }
 
-    result = replay_crowded(session, "")
-    warning = warning_for("old.csv", session.rows.map(row => (row.id, row.list, F64(row.position))))
+    result = replay(session.export(), session.text())
+    warning =
+      warning_for("notes.csv", session.rows.map(row => (row.id, row.list, F64(row.position))))
     expect (result.exit_code, result.stderr)
       == (if session.model.wrong_line is none { 0 } else { 1 }, warning)
     expect result.stdout.starts_with(
@@ -690,17 +687,15 @@ test "the command makes every edit, and reports the storage of the keys that it 
 
 test "an id can't send an escape code to the terminal through the report" with scenarios {
   with_tool(() => {
-    write_file("old.csv", "id,position\n\x1b[2J,1e20\n")
-    report = run_command("replay - --from old.csv", input: "add b first").stdout
+    report = replay("id,position\n\x1b[2J,1e20\n", "add b first").stdout
     expect report.contains("[2J") and not report.has(0x1b)
   })
 }
 
 test "a bad line refuses the session even after a wrong order" with scenarios {
   with_tool(() => {
-    write_file("old.csv", "id,position\na,7\nz,7\n")
     options = each("", "--keys")
-    expect run_command("replay - --from old.csv {options}", input: "add b after a\nremove c")
+    expect replay("id,position\na,7\nz,7\n", "add b after a\nremove c", options)
       == CommandResult { exit_code: 2, stderr: "room: -:2: there's no note c\n" }
   })
 }
@@ -714,12 +709,10 @@ test "a line that isn't an edit is named before an earlier edit that can't be ma
 
 test "ids that differ only in case or spaces are different notes" with scenarios {
   with_tool(() => {
-    write_file("old.csv", "id,position\na,7\nA,7\n a,7\n")
+    export = "id,position\na,7\nA,7\n a,7\n"
     session = "remove A\nadd 'a ' before ' a'"
-    expect run_command("replay - --from old.csv --keys", input: session).stdout
-      == "id,key\na,f\na ,n\n a,v\n"
-    expect run_command("replay - --from old.csv", input: session).stdout
-      .contains("First wrongly ordered note: 'a ', at line 2\n")
+    expect replay(export, session, "--keys").stdout == "id,key\na,f\na ,n\n a,v\n"
+    expect replay(export, session).stdout.contains("First wrongly ordered note: 'a ', at line 2\n")
   })
 }
 
@@ -741,11 +734,6 @@ test "replay says what's wrong with its input" with scenarios {
   })
 }
 
-fn replay_by_notebook(export: Str, session: Str, options: Str = "") -> CommandResult {
-  write_file("notes.csv", export)
-  run_command("replay - --from notes.csv --by notebook {options}", input: session)
-}
-
 test "a drop doesn't collide with a note in another list" with scenarios {
   export = """
     id,notebook,position
@@ -760,7 +748,7 @@ test "a drop doesn't collide with a note in another list" with scenarios {
     move call first in trip
     """
   with_tool(() => {
-    expect replay_by_notebook(export, session) == CommandResult {
+    expect replay(export, session, "--by notebook") == CommandResult {
       stdout: """
         Replayed 3 edits, leaving 5 notes in 3 lists.
 
@@ -793,7 +781,7 @@ test "replay --by --keys prints the lists in the order that they began" with sce
     add milk before map
     """
   with_tool(() => {
-    expect replay_by_notebook(export, session, "--keys") == CommandResult {
+    expect replay(export, session, "--by notebook --keys") == CommandResult {
       stdout: """
         id,list,key
         tea,home,d
@@ -829,7 +817,7 @@ test "each list that collided has its own collisions and verdict" with scenarios
     add rice before tea
     """
   with_tool(() => {
-    expect replay_by_notebook(export, session) == CommandResult {
+    expect replay(export, session, "--by notebook") == CommandResult {
       exit_code: 1,
       stdout: """
         Replayed 7 edits, leaving 14 notes in 4 lists.
@@ -881,7 +869,7 @@ test "a move from another list is reported as a move, as a collision and as a ca
     """
   session = "move plan after milk\nmove call after milk\n"
   with_tool(() => {
-    expect replay_by_notebook(export, session) == CommandResult {
+    expect replay(export, session, "--by notebook") == CommandResult {
       stdout: """
         Replayed 2 edits, leaving 4 notes in 2 lists.
 
@@ -920,7 +908,7 @@ test "a note that leaves a stopped list is judged in its new one" with scenarios
     move a last in "old stuff"
     """
   with_tool(() => {
-    expect replay_by_notebook(export, session) == CommandResult {
+    expect replay(export, session, "--by notebook") == CommandResult {
       exit_code: 1,
       stdout: """
         Replayed 5 edits, leaving 8 notes in 3 lists.
@@ -984,7 +972,7 @@ test "without --from there are no lists at first, and an emptied list still coun
 test "a list's name is quoted, and can't send an escape code to the terminal" with scenarios {
   with_tool(() => {
     export = "id,notebook,position\na,,1e20\nb,\x1b[2J,1e20\n"
-    report = replay_by_notebook(export, "add c first in \"\"\nadd d before b").stdout
+    report = replay(export, "add c first in \"\"\nadd d before b", "--by notebook").stdout
     expect report.contains("List '':\nCollision at line 1: add c first in ''\n")
     expect report.contains("Lists with a wrong order: 2 of 2, first '' at line 1.\n")
     expect report.contains("[2J") and not report.has(0x1b)
@@ -994,18 +982,20 @@ test "a list's name is quoted, and can't send an escape code to the terminal" wi
 test "replay says what's wrong with its lists" with scenarios {
   with_tool(() => {
     export = "id,notebook,position\nmilk,home,1024\nplan,work,1024\ntea,home,2048\ncall,work,2048\n"
-    write_file("notes.csv", export)
     expect is_refused(
       run_command("replay - --by notebook", input: "add milk first in home\nadd tea last\n"),
       "-:2: tea is new, so it needs first in LIST or last in LIST\n",
     )
     expect is_refused(
-      run_command("replay - --from notes.csv", input: "add jam first in home\n"),
+      replay(export, "add jam first in home\n"),
       "-:1: expected add NOTE SPOT, move NOTE SPOT or remove NOTE, "
         + "where SPOT is first, last, after NOTE or before NOTE\n",
     )
-    expect is_refused(replay_by_notebook(export, "add jam first in"), "last in LIST, after NOTE")
-    expect is_refused(run_command("replay - --from notes.csv --by folder"), "column called folder")
+    expect is_refused(
+      replay(export, "add jam first in", "--by notebook"),
+      "last in LIST, after NOTE",
+    )
+    expect is_refused(replay(export, "", "--by folder"), "column called folder")
     expect is_refused(run_command("replay - --from - --by notebook"), "only one of the files")
     column = each("id", "position")
     expect is_refused(run_command("replay - --by {column}"), "can't be id or position")
@@ -1014,18 +1004,15 @@ test "replay says what's wrong with its lists" with scenarios {
 
 test "replay --by prints the model's lists, and each one's causes and wrong order" with scenarios {
   session = crowded.lists_session(each(0..40))
-  export = "id,notebook,position\n"
-    + session.rows.map(row => "{row.id},{row.list},{row.position}\n").join("")
-  text = session.edits.map(change => "{change}\n").join("")
   models = session.model.lists
   wrong_lines = models.filter_map((_, list) => list.wrong_line)
   with_tool(() => {
-    keys = replay_by_notebook(export, text, "--keys")
+    keys = replay(session.export(), session.text(), "--by notebook --keys")
     rows = keys.stdout.lines()[1..].map(line => line.cut_last(','))
     expect rows.map(row => Text(row.0))
       == models.keys().flat_map(name => models[name].meant.map(id => "{id},{name}"))
 
-    result = replay_by_notebook(export, text)
+    result = replay(session.export(), session.text(), "--by notebook")
     exit_code: u8 = if wrong_lines.is_empty() { 0 } else { 1 }
     expect (result.exit_code, keys.exit_code) == (exit_code, exit_code)
     expect result.stdout.contains("Lists with a wrong order: {wrong_lines.size} of {models.size}")
@@ -1051,20 +1038,15 @@ test "replay --by prints the model's lists, and each one's causes and wrong orde
   })
 }
 
-fn tie_warning(place: Str, below: Str, above: Str, above_line: Int) -> Text {
-  "room: {place}: {below} ties with {above} (line {above_line}). "
-    + "If the export rounded its positions, the order may be wrong\n"
-}
-
 test "convert warns of a tie, which rounding may have made" with scenarios {
   with_tool(() => {
-    expect convert("id,position\nbread,1024.0\nmilk,1024.0\n", "") == CommandResult {
+    expect convert("id,position\nbread,1024.0\nmilk,1024.0\n") == CommandResult {
       stdout: "id,key\nbread,h\nmilk,t\n",
       stderr: "room: notes.csv:3: milk ties with bread (line 2). "
         + "If the export rounded its positions, the order may be wrong\n",
     }
 
-    expect convert("id,position\nbread,1024.0000000000005\nmilk,1024.0\n", "")
+    expect convert("id,position\nbread,1024.0000000000005\nmilk,1024.0\n")
       == CommandResult { stdout: "id,key\nmilk,h\nbread,t\n" }
   })
 }
@@ -1080,7 +1062,7 @@ test "replay warns of the topmost tie in the first list that has one" with scena
     call,work,1024
     """
   with_tool(() => {
-    expect replay_by_notebook(export, "add jam after milk\n") == CommandResult {
+    expect replay(export, "add jam after milk\n", "--by notebook") == CommandResult {
       stdout: """
         Replayed 1 edit, leaving 7 notes in 2 lists.
 
@@ -1139,9 +1121,8 @@ test "every command that reads an export warns just when two notes of a list tie
 
   by = if has_lists { "--by notebook" } else { "" }
   with_tool(() => {
-    write_file("notes.csv", export_of(notes))
     for command in ["convert", "convert --keep key", "replay - --from", "replay - --keys --from"] {
-      result = run_command("{command} notes.csv {by}")
+      result = run_on(export_of(notes), "{command} notes.csv {by}")
       expect (result.exit_code, result.stderr) == (0, warning_for_notes(notes, has_lists))
     }
   })
@@ -1149,16 +1130,16 @@ test "every command that reads an export warns just when two notes of a list tie
 
 test "a warning takes one line, and gives the lines at which the rows begin" with scenarios {
   with_tool(() => {
-    expect convert("id,position\n\n\"brown\nbread\",0\nmilk,-0\n", "").stderr
+    expect convert("id,position\n\n\"brown\nbread\",0\nmilk,-0\n").stderr
       == tie_warning("notes.csv:5", "milk", "brown\\x0abread", 3)
   })
 }
 
 test "a tie is warned of if the output is lost, but not if the run is refused" with scenarios {
   with_tool(() => {
-    expect convert("id,position\na,1\nb,1\nb,2\n", "")
+    expect convert("id,position\na,1\nb,1\nb,2\n")
       == CommandResult { exit_code: 2, stderr: "room: notes.csv:4: there's already a note b\n" }
-    expect replay_by_notebook("id,notebook,position\na,,1\nb,,1\n", "remove c")
+    expect replay("id,notebook,position\na,,1\nb,,1\n", "remove c", "--by notebook")
       == CommandResult { exit_code: 2, stderr: "room: -:1: there's no note c\n" }
 
     process = start_command("convert notes.csv")

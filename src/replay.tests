@@ -139,7 +139,7 @@ fn room_around(notes: [ModelNote], low: F64, high: F64) -> F64 {
 
 // The most room that a stretch had before an edit took some for good, or 0 if none did by line
 // `end`.
-fn room_before_squeeze(session: crowded.Session, low: F64, high: F64, end: Int) -> F64 {
+fn room_before_squeeze(session: crowded.Session<Model>, low: F64, high: F64, end: Int) -> F64 {
   var model = Model.new(session.rows), most = 0.0
   for change in session.edits.filter(change => change.line <= end) {
     room = room_around(model.oldest_first.filter(note => note.id != change.id), low, high)
