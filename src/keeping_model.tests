@@ -1,10 +1,21 @@
-// What `convert --keep` should give one list, by README.md's rules. It gets its keys from `between`
-// and a plain `convert`.
+// What `convert --keep` should give, by README.md's rules. It gets its keys from `between` and a
+// plain `convert`.
 import server/scenarios { run_command }
+import ./exports { Row }
 
-// `stored` has each note's key, or "", in the order that the user saw. Returns none if the keys
-// don't rise.
-pub fn keys_for(stored: [Text]) -> List<Text>? {
+// Each list's rows, in the order that the user saw.
+pub fn shown_by_list(rows: [Row]) -> List<List<Row>> {
+  rows.group_by(row => row.list).values().map(own => own.sorted_by(row => row.position))
+}
+
+// A row with no key has "".
+fn stored_keys(rows: [Row]) -> List<Text> {
+  rows.map(row => row.stored.map(key => "{key}") else "")
+}
+
+// The keys for one list. Returns none if its stored keys don't rise.
+pub fn keys_for(shown: [Row]) -> List<Text>? {
+  stored = stored_keys(shown)
   given = stored.filter(key => key != "")
   if not given.is_sorted() or Set.of(given).size < given.size { return none }
   if given.is_empty() { return plain_keys(stored.size) }
@@ -26,8 +37,13 @@ fn plain_keys(count: Size) -> List<Text> {
     .map(line => Text(line.cut(',').1 else ""))
 }
 
-// The places of the keys that a refusal should name. This tries every choice that would convert.
-pub fn places_to_empty(stored: [Text]) -> List<Int> {
+// The notes that a refusal should name, list by list and from the top down.
+pub fn notes_to_empty(rows: [Row]) -> List<Row> {
+  shown_by_list(rows).flat_map(shown => places_to_empty(stored_keys(shown)).map(at => shown[at]))
+}
+
+// This tries every choice that would convert.
+fn places_to_empty(stored: [Text]) -> List<Int> {
   var choices: List<List<Text>> = [[]]
   for key in stored {
     choices = choices.flat_map(choice => {

@@ -2,7 +2,11 @@
 import random
 import server/scenarios { CommandResult, run_command, start_command, write_file }
 import ./crowded
+import ./end_to_end/drawn {
+  DrawnRow, ListName, Spelling, TightKey, by_option, export_of, id_at, meaning_of,
+}
 import ./keeping_model
+import ./ties_model { tie_warning, warning_for }
 
 fn with_tool(scene: fn()) { scenarios.run(main, autostart: false, scene) }
 
@@ -22,11 +26,6 @@ fn convert(export: Str, options: Str = "") -> CommandResult {
 
 fn replay(export: Str, session: Str, options: Str = "") -> CommandResult {
   run_on(export, "replay - --from notes.csv {options}", input: session)
-}
-
-fn tie_warning(place: Str, below: Str, above: Str, above_line: Int) -> Text {
-  "room: {place}: {below} ties with {above} (line {above_line}). "
-    + "If the export rounded its positions, the order may be wrong\n"
 }
 
 test "between prints a key" with scenarios {
@@ -78,31 +77,18 @@ test "convert finds its columns by name, and compares positions as numbers" with
   })
 }
 
-// With so few positions, ties are common. Some are spelled in two ways.
-table Spelling  | text: Str             | rank: Int {
-  negative      | "-1e300"              | 0
-  minus_zero    | "-0"                  | 1
-  zero          | "0.0"                 | 1
-  tiny          | "5e-324"              | 2
-  one           | "1"                   | 3
-  rounds_to_one | "1.00000000000000001" | 3
-  after_one     | "1.0000000000000002"  | 4
-}
-
-test "convert agrees with a simple model" (positions: List<Spelling>) with scenarios {
-  var input = "id,position\n", expected = List<Text>()
-  for row, position in positions { input.add("{-row},{position.text}\n") }
+test "convert agrees with a simple model" (rows: List<DrawnRow>) with scenarios {
+  var expected = List<Text>()
   for rank in 0..=4 {
-    for row, position in positions {
-      if position.rank == rank { expected.push("{-row}") }
+    for at, row in rows {
+      if row.position.rank == rank { expected.push(id_at(at)) }
     }
   }
 
   with_tool(() => {
-    output = run_command("convert -", input: input).stdout
-    rows = output.lines()[1..].map(line => line.cut(','))
-    expect rows.map(row => Text(row.0)) == expected
-    for at in 1..rows.size { expect (rows[at - 1].1 else "") < (rows[at].1 else "") }
+    printed = convert(export_of(rows)).stdout.lines()[1..].map(line => line.cut(','))
+    expect printed.map(cells => Text(cells.0)) == expected
+    for at in 1..printed.size { expect (printed[at - 1].1 else "") < (printed[at].1 else "") }
   })
 }
 
@@ -149,35 +135,22 @@ test "convert --by prints each list in its own order" with scenarios {
   })
 }
 
-table ListName | text: Str {
-  unnamed      | ""
-  home         | "home"
-  capital      | "Home"
-  spaced       | " home"
-}
-
-test "each list converts to just the keys that it would get alone" (
-  rows: List<(ListName, Spelling)>,
-) with scenarios {
-  var input = "position,notebook,id\n", alone = Map<ListName, Text>()
-  for at, (list, position) in rows {
-    line = "{position.text},{list.text},{-at}\n"
-    input.add(line)
-    alone.get_or_insert(list, "position,notebook,id\n").add(line)
+test "each list converts to just the keys that it would get alone" (rows: List<DrawnRow>)
+    with scenarios {
+  var alone = Map<ListName, Text>()
+  for at, row in rows {
+    alone.get_or_insert(row.list, drawn.header).add(row.line(at))
   }
 
   with_tool(() => {
     var expected = "id,list,key\n"
     for list, export in alone {
-      output = run_command("convert -", input: export).stdout
+      output = convert(export).stdout
       for line in output.lines()[1..] { expected.add(line.replace(",", ",{list.text},") + "\n") }
     }
 
-    warning = warning_for(
-      "-",
-      List.filled_by(rows.size, at => ("{-at}", Text(rows[at].0.text), F64(rows[at].1.rank))),
-    )
-    expect run_command("convert - --by notebook", input: input)
+    warning = warning_for("notes.csv", meaning_of(rows, has_lists: true))
+    expect convert(export_of(rows), "--by notebook")
       == CommandResult { stdout: expected, stderr: warning }
   })
 }
@@ -302,61 +275,52 @@ test "convert --keep names a cell or a column that it can't use" with scenarios 
   })
 }
 
-data StoredNote { id: Size, list: ListName, position: Spelling, key: Text }
-
-fn export_of(notes: [StoredNote]) -> Text {
-  "key,id,notebook,position\n"
-    + notes.map(note => "{note.key},{note.id},{note.list.text},{note.position.text}\n").join("")
-}
-
-// These rise, and most leave little room between them.
-const tight_keys = ["aab", "an", "b", "bab", "bb", "bzz", "c", "cb", "n", "yzz", "z", "zn", "zzz"]
-
 // About half of the notes have a key that fits their place, until some of them are dragged.
-fn stored_notes(seed: Int, lists: [ListName]) -> List<StoredNote> {
+fn partly_stored(seed: Int, lists: [ListName]) -> List<DrawnRow> {
   var rng = random.new(seed)
-  var notes = List.filled_by(rng.below(tight_keys.size + 1), id => StoredNote {
-    id,
+  var rows = List.filled_by(rng.below(TightKey.all.size + 1), _ => DrawnRow {
     list: lists[rng.below(lists.size)],
     position: Spelling.all[rng.below(Spelling.all.size)],
-    key: "",
   })
 
-  for place, note in notes.sorted_by(note => note.position.rank) {
-    if rng.below(2) == 0 { notes[note.id].key = tight_keys[place] }
+  shown = List.filled_by(rows.size, at => at).sorted_by(at => rows[at].position.rank)
+  for place, at in shown {
+    if rng.below(2) == 0 { rows[at].key = TightKey.all[place] }
   }
 
-  for edit note in notes {
-    if rng.below(10) == 0 { note.position = Spelling.all[rng.below(Spelling.all.size)] }
-    if rng.below(20) == 0 { note.key = tight_keys[rng.below(tight_keys.size)] }
+  for edit row in rows {
+    if rng.below(10) == 0 { row.position = Spelling.all[rng.below(Spelling.all.size)] }
+    if rng.below(20) == 0 { row.key = TightKey.all[rng.below(TightKey.all.size)] }
   }
 
-  notes
+  rows
 }
 
 test "convert --keep agrees with a model, and gives the same again once its keys are stored"
     with scenarios {
   has_lists = each(false, true)
-  notes = stored_notes(each(0..100), if has_lists { ListName.all[..3] } else { [ListName.home] })
-  options = if has_lists { "--by notebook --keep key" } else { "--keep key" }
+  rows = partly_stored(each(0..100), if has_lists { ListName.all[..3] } else { [ListName.home] })
+  notes = meaning_of(rows, has_lists)
+  options = "{by_option(has_lists)} --keep key"
   with_tool(() => {
-    result = convert(export_of(notes), options)
-    var expected = if has_lists { "id,list,key\n" } else { "id,key\n" }, stored = copy notes
-    for list, own in notes.group_by(note => note.list) {
-      shown = own.sorted_by(note => note.position.rank)
-      keys = keeping_model.keys_for(shown.map(note => note.key)) else {
-        expect result == refusal_of(notes_to_empty(notes))
+    result = convert(export_of(rows), options)
+    var expected = if has_lists { "id,list,key\n" } else { "id,key\n" }, printed = Map<Text, Text>()
+    for shown in keeping_model.shown_by_list(notes) {
+      keys = keeping_model.keys_for(shown) else {
+        expect result == refusal_of(keeping_model.notes_to_empty(notes))
         return
       }
 
       for at, note in shown {
-        expected.add("{note.id},{if has_lists { "{list.text}," } else { "" }}{keys[at]}\n")
-        stored[note.id].key = keys[at]
+        expected.add("{note.id},{if has_lists { "{note.list}," } else { "" }}{keys[at]}\n")
+        printed[note.id] = keys[at]
       }
     }
 
-    expect result == CommandResult { stdout: expected, stderr: warning_for_notes(notes, has_lists) }
-    expect convert(export_of(stored), options) == result
+    expect result == CommandResult { stdout: expected, stderr: warning_for("notes.csv", notes) }
+
+    stored = List.filled_by(rows.size, at => rows[at].line_with_key(at, printed[id_at(at)]))
+    expect convert(drawn.header + stored.join(""), options) == result
   })
 }
 
@@ -664,8 +628,7 @@ test "the command makes every edit, and reports the storage of the keys that it 
     for at in 1..rows.size { expect rows[at - 1][1] < rows[at][1] }
 
     result = replay(session.export(), session.text())
-    warning =
-      warning_for("notes.csv", session.rows.map(row => (row.id, row.list, F64(row.position))))
+    warning = warning_for("notes.csv", session.rows)
     expect (result.exit_code, result.stderr)
       == (if session.model.wrong_line is none { 0 } else { 1 }, warning)
     expect result.stdout.starts_with(
@@ -1077,53 +1040,17 @@ test "replay warns of the topmost tie in the first list that has one" with scena
   })
 }
 
-// What a run that isn't refused should say of an export whose rows have these ids, lists and
-// positions.
-fn warning_for(file: Str, rows: [(Text, Text, F64)]) -> Text {
-  for (_, list, _) in rows {
-    for (_, _, position) in rows.sorted_by(row => row.2) {
-      tied = List
-        .filled_by(rows.size, at => at)
-        .filter(at => rows[at].1 == list and rows[at].2 == position)
-      if tied is [above, below, ..] {
-        return tie_warning("{file}:{below + 2}", rows[below].0, rows[above].0, above + 2)
-      }
-    }
-  }
-
-  ""
-}
-
-fn warning_for_notes(notes: [StoredNote], has_lists: Bool) -> Text {
-  warning_for(
-    "notes.csv",
-    notes.map(
-      note => (
-        "{note.id}",
-        Text(if has_lists { note.list.text } else { "" }),
-        F64(note.position.rank),
-      )
-    ),
-  )
-}
-
 // Rounding can only change an order by making a tie, so no wrong order passes in silence.
 test "every command that reads an export warns just when two notes of a list tie" (
-  rows: List<(ListName, Spelling)>,
+  rows: List<DrawnRow>,
   has_lists: Bool,
 ) with scenarios {
-  notes = List.filled_by(rows.size, id => StoredNote {
-    id,
-    list: rows[id].0,
-    position: rows[id].1,
-    key: "",
-  })
-
-  by = if has_lists { "--by notebook" } else { "" }
+  export = export_of(rows.map(row => DrawnRow { ..row, key: none }))
+  warning = warning_for("notes.csv", meaning_of(rows, has_lists))
   with_tool(() => {
     for command in ["convert", "convert --keep key", "replay - --from", "replay - --keys --from"] {
-      result = run_on(export_of(notes), "{command} notes.csv {by}")
-      expect (result.exit_code, result.stderr) == (0, warning_for_notes(notes, has_lists))
+      result = run_on(export, "{command} notes.csv {by_option(has_lists)}")
+      expect (result.exit_code, result.stderr) == (0, warning)
     }
   })
 }
@@ -1185,16 +1112,10 @@ test "convert --keep names the keys to empty in all lists, and keeps the highest
   })
 }
 
-// The notes that a refusal should name, list by list and from the top down.
-fn notes_to_empty(notes: [StoredNote]) -> List<StoredNote> {
-  notes.group_by(note => note.list).values().flat_map(own => {
-    shown = own.sorted_by(note => note.position.rank)
-    keeping_model.places_to_empty(shown.map(note => note.key)).map(at => shown[at])
-  })
-}
-
-fn refusal_of(named: [StoredNote]) -> CommandResult {
-  lines = named.map(note => key_to_empty(note.id + 2, "{note.id}", note.key))
+fn refusal_of(named: [Row]) -> CommandResult {
+  lines = named.map(
+    note => key_to_empty(note.line, note.id, "{note.stored else panic("it's named for its key")}")
+  )
   CommandResult { exit_code: 2, stderr: lines.join("") }
 }
 
@@ -1204,28 +1125,28 @@ test "a refusal names the fewest keys, and emptying just those lets the export c
   var rng = random.new(each(0..60))
 
   // With few keys, repeats are common, and so are several choices that are as small.
-  cells = ["", "b", "bab", "bb", "c", "n", "z"]
-  notes = List.filled_by(12, id => StoredNote {
-    id,
+  few_keys: List<TightKey?> = [none, :b, :bab, :bb, :c, :n, :z]
+  rows = List.filled_by(12, _ => DrawnRow {
     list: ListName.all[if has_lists { rng.below(3) } else { 0 }],
     position: Spelling.all[rng.below(Spelling.all.size)],
-    key: cells[rng.below(cells.size)],
+    key: few_keys[rng.below(few_keys.size)],
   })
 
-  named = notes_to_empty(notes)
-  options = if has_lists { "--by notebook --keep key" } else { "--keep key" }
+  named = keeping_model.notes_to_empty(meaning_of(rows, has_lists))
+  named_at = named.map(note => note.line - 2)
+  options = "{by_option(has_lists)} --keep key"
   with_tool(() => {
     if not named.is_empty() {
-      expect convert(export_of(notes), options) == refusal_of(named)
+      expect convert(export_of(rows), options) == refusal_of(named)
     }
 
-    var emptied = copy notes
-    for note in named { emptied[note.id].key = "" }
+    var emptied = copy rows
+    for at in named_at { emptied[at].key = none }
     expect convert(export_of(emptied), options).exit_code == 0
 
-    for note in named {
+    for at in named_at {
       var all_but_one = copy emptied
-      all_but_one[note.id] = note
+      all_but_one[at] = rows[at]
       expect convert(export_of(all_but_one), options).exit_code == 2
     }
   })
