@@ -8,23 +8,23 @@ import ./end_to_end/drawn {
 import ./keeping_model
 import ./ties_model { tie_warning, warning_for }
 
-fn with_tool(scene: fn()) { scenarios.run(main, autostart: false, scene) }
+pub fn with_tool(scene: fn()) { scenarios.run(main, autostart: false, scene) }
 
-fn is_refused(result: CommandResult, message: Str) -> Bool {
+pub fn is_refused(result: CommandResult, message: Str) -> Bool {
   result.exit_code == 2 and result.stdout == "" and result.stderr.contains(message)
 }
 
 // Runs a command with an export in notes.csv.
-fn run_on(export: Str, arguments: Str, input: Str = "") -> CommandResult {
+pub fn run_on(export: Str, arguments: Str, input: Str = "") -> CommandResult {
   write_file("notes.csv", export)
   run_command(arguments, input: input)
 }
 
-fn convert(export: Str, options: Str = "") -> CommandResult {
+pub fn convert(export: Str, options: Str = "") -> CommandResult {
   run_on(export, "convert notes.csv {options}")
 }
 
-fn replay(export: Str, session: Str, options: Str = "") -> CommandResult {
+pub fn replay(export: Str, session: Str, options: Str = "") -> CommandResult {
   run_on(export, "replay - --from notes.csv {options}", input: session)
 }
 
@@ -51,128 +51,6 @@ test "lost output is reported" with scenarios {
     process = start_command("between")
     process.close_output()
     expect process.wait_for_exit(1m) == 3
-  })
-}
-
-test "convert keeps the order that the user saw, with ties in the order of their rows"
-    with scenarios {
-  with_tool(() => {
-    export = "id,position\nzoo,2048\n\"milk, eggs\",1024\nbank,2048\n"
-    expect convert(export) == CommandResult {
-      stdout: "id,key\n\"milk, eggs\",f\nzoo,n\nbank,v\n",
-      stderr: tie_warning("notes.csv:4", "bank", "zoo", 2),
-    }
-
-    expect run_command("convert -", input: "id,position\n") == CommandResult { stdout: "id,key\n" }
-  })
-}
-
-test "convert finds its columns by name, and compares positions as numbers" with scenarios {
-  with_tool(() => {
-    expect run_command("convert -", input: "position,id\n0,tea\n-1e3,\"milk, eggs\"\n-0,rice\n")
-      == CommandResult {
-        stdout: "id,key\n\"milk, eggs\",f\ntea,n\nrice,v\n",
-        stderr: tie_warning("-:4", "rice", "tea", 2),
-      }
-  })
-}
-
-test "convert agrees with a simple model" (rows: List<DrawnRow>) with scenarios {
-  var expected = List<Text>()
-  for rank in 0..=4 {
-    for at, row in rows {
-      if row.position.rank == rank { expected.push(id_at(at)) }
-    }
-  }
-
-  with_tool(() => {
-    printed = convert(export_of(rows)).stdout.lines()[1..].map(line => line.cut(','))
-    expect printed.map(cells => Text(cells.0)) == expected
-    for at in 1..printed.size { expect (printed[at - 1].1 else "") < (printed[at].1 else "") }
-  })
-}
-
-test "convert says what's wrong with its input" with scenarios {
-  with_tool(() => {
-    expect convert("id,position\na,1\na,2\n")
-      == CommandResult { exit_code: 2, stderr: "room: notes.csv:3: there's already a note a\n" }
-    expect is_refused(run_command("convert missing.csv"), "no such file")
-    expect is_refused(run_command("convert -", input: [0xff]), "isn't UTF-8")
-  })
-}
-
-test "convert --by prints each list in its own order" with scenarios {
-  export = """
-    id,title,notebook,position
-    plan,Plan,work,2048
-    tea,Tea,"home, old",1024
-    idea,Idea,,5
-    call,Call,work,1024
-    milk,Milk,"home, old",1024
-    memo,Memo,Work,1024
-    bill,Bill,work,3072
-    """
-  with_tool(() => {
-    expect convert(export, "--by notebook") == CommandResult {
-      stdout: """
-        id,list,key
-        call,work,f
-        plan,work,n
-        bill,work,v
-        tea,"home, old",h
-        milk,"home, old",t
-        idea,,n
-        memo,Work,n
-
-        """,
-      stderr: tie_warning("notes.csv:6", "milk", "tea", 3),
-    }
-
-    expect run_command("convert - --by notebook", input: "id,notebook,position\n")
-      == CommandResult { stdout: "id,list,key\n" }
-    expect run_command("convert - --by ''", input: ",id,position\nhome,a,1\n")
-      == CommandResult { stdout: "id,list,key\na,home,n\n" }
-  })
-}
-
-test "each list converts to just the keys that it would get alone" (rows: List<DrawnRow>)
-    with scenarios {
-  var alone = Map<ListName, Text>()
-  for at, row in rows {
-    alone.get_or_insert(row.list, drawn.header).add(row.line(at))
-  }
-
-  with_tool(() => {
-    var expected = "id,list,key\n"
-    for list, export in alone {
-      output = convert(export).stdout
-      for line in output.lines()[1..] { expected.add(line.replace(",", ",{list.text},") + "\n") }
-    }
-
-    warning = warning_for("notes.csv", meaning_of(rows, has_lists: true))
-    expect convert(export_of(rows), "--by notebook")
-      == CommandResult { stdout: expected, stderr: warning }
-  })
-}
-
-test "convert --by names a column that it can't use" with scenarios {
-  with_tool(() => {
-    export = "id,notebook,position,tag,tag\nmilk,home,1,a,b\nmilk,work,1,a,b\n"
-    expect is_refused(convert(export, "--by folder"), ":1: there's no column called folder")
-    expect is_refused(run_command("convert - --by folder"), ":1: there's no column called folder")
-    expect is_refused(convert(export, "--by Notebook"), "no column called Notebook")
-    expect is_refused(convert(export, "--by tag"), ":1: two columns are called tag")
-    column = each("id", "position")
-    expect is_refused(convert(export, "--by {column}"), "can't be id or position")
-  })
-}
-
-test "an id can't be in two lists" with scenarios {
-  with_tool(() => {
-    expect is_refused(
-      run_command("convert - --by notebook", input: "id,notebook,position\na,home,1\na,work,1\n"),
-      "-:3: there's already a note a\n",
-    )
   })
 }
 
@@ -998,81 +876,6 @@ test "replay --by prints the model's lists, and each one's causes and wrong orde
         expect sections[at].contains("at line {found.line}: {session.edits[found.line - 1]}\n")
       }
     }
-  })
-}
-
-test "convert warns of a tie, which rounding may have made" with scenarios {
-  with_tool(() => {
-    expect convert("id,position\nbread,1024.0\nmilk,1024.0\n") == CommandResult {
-      stdout: "id,key\nbread,h\nmilk,t\n",
-      stderr: "room: notes.csv:3: milk ties with bread (line 2). "
-        + "If the export rounded its positions, the order may be wrong\n",
-    }
-
-    expect convert("id,position\nbread,1024.0000000000005\nmilk,1024.0\n")
-      == CommandResult { stdout: "id,key\nmilk,h\nbread,t\n" }
-  })
-}
-
-test "replay warns of the topmost tie in the first list that has one" with scenarios {
-  export = """
-    id,notebook,position
-    milk,home,1024
-    memo,work,2048
-    bill,work,2048
-    plan,work,1024
-    tea,home,2048
-    call,work,1024
-    """
-  with_tool(() => {
-    expect replay(export, "add jam after milk\n", "--by notebook") == CommandResult {
-      stdout: """
-        Replayed 1 edit, leaving 7 notes in 2 lists.
-
-        Lists with a wrong order: 0 of 2.
-
-        Storage: the new keys take 7 bytes, where old positions take 56 bytes.
-          A key averages 1.0 bytes, and the longest has 1.
-
-        """,
-      stderr: tie_warning("notes.csv:7", "call", "plan", 5),
-    }
-  })
-}
-
-// Rounding can only change an order by making a tie, so no wrong order passes in silence.
-test "every command that reads an export warns just when two notes of a list tie" (
-  rows: List<DrawnRow>,
-  has_lists: Bool,
-) with scenarios {
-  export = export_of(rows.map(row => DrawnRow { ..row, key: none }))
-  warning = warning_for("notes.csv", meaning_of(rows, has_lists))
-  with_tool(() => {
-    for command in ["convert", "convert --keep key", "replay - --from", "replay - --keys --from"] {
-      result = run_on(export, "{command} notes.csv {by_option(has_lists)}")
-      expect (result.exit_code, result.stderr) == (0, warning)
-    }
-  })
-}
-
-test "a warning takes one line, and gives the lines at which the rows begin" with scenarios {
-  with_tool(() => {
-    expect convert("id,position\n\n\"brown\nbread\",0\nmilk,-0\n").stderr
-      == tie_warning("notes.csv:5", "milk", "brown\\x0abread", 3)
-  })
-}
-
-test "a tie is warned of if the output is lost, but not if the run is refused" with scenarios {
-  with_tool(() => {
-    expect convert("id,position\na,1\nb,1\nb,2\n")
-      == CommandResult { exit_code: 2, stderr: "room: notes.csv:4: there's already a note b\n" }
-    expect replay("id,notebook,position\na,,1\nb,,1\n", "remove c", "--by notebook")
-      == CommandResult { exit_code: 2, stderr: "room: -:1: there's no note c\n" }
-
-    process = start_command("convert notes.csv")
-    process.close_output()
-    expect process.wait_for_exit(1m) == 3
-    expect process.stderr().starts_with(tie_warning("notes.csv:3", "b", "a", 2))
   })
 }
 
