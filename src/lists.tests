@@ -1,6 +1,7 @@
 import ./crowded
+import ./gestures { Gesture, ListPick }
 import ./lists_model { ListsModel }
-import ./sessions { Action, Spot }
+import ./replay { lines_behind }
 
 fn replayed(rows: [Row], session: Str) -> Lists {
   require Set.of(rows.map(row => row.id)).size == rows.size
@@ -76,8 +77,7 @@ fn Lists.expect_like(self, model: ListsModel) {
     expect replay.collisions.map(collision => collision.change.line)
       == list.collisions.map(collision => collision.line)
     for at, collision in replay.collisions {
-      causes = replay.history.causes(collision.drop, Set())
-      expect causes.map(index => replay.history.drops[index].change.line)
+      expect lines_behind(replay, collision)
         == list.collisions[at].causes.map(cause => cause.change.line)
     }
   }
@@ -91,29 +91,6 @@ test "crowded lists collide and stop just as the model's do" {
     expect model.apply(change)
     lists.expect_like(model)
   }
-}
-
-type Pick = Int where 0 <= it < 6
-type ListPick = Int where 0 <= it < 3
-type Side = first | last | after | before
-data Gesture { verb: crowded.Verb, note: Pick, side: Side, anchor: Pick, list: ListPick? }
-
-fn Gesture.as_edit(self, line: Int) -> Edit {
-  list = @list.map(pick => "{pick}")
-  spot: Spot = match @side {
-    :first => :first(list)
-    :last => :last(list)
-    :after => :after("{@anchor}")
-    :before => :before("{@anchor}")
-  }
-
-  action: Action = match @verb {
-    :add => :add(spot)
-    :move => :move(spot)
-    :remove => :remove
-  }
-
-  Edit { line, id: "{@note}", action }
 }
 
 test "any edits are made or refused as in the model" (

@@ -1,7 +1,7 @@
-import ./crowded { Spacing, Verb }
+import ./crowded { Spacing }
 import ./exports { Row }
+import ./gestures { Gesture }
 import ./model { Model, ModelNote }
-import ./sessions { Action, Spot }
 
 fn replayed(rows: [Row], session: Str) -> Replay {
   require Set.of(rows.map(row => row.id)).size == rows.size
@@ -38,14 +38,15 @@ test "the 53rd note in one gap collides, and the 54th shows in the wrong place" 
   expect replay.board.notes.size == 102 and replay.board.notes[1].id == "n100"
 }
 
-fn Replay.lines_behind(self, collision: Collision) -> List<Int> {
-  @history.causes(collision.drop, Set()).map(index => @history.drops[index].change.line)
+// The lines of the edits that led to a collision.
+pub fn lines_behind(replay: Replay, collision: Collision) -> List<Int> {
+  replay.history.causes(collision.drop, Set()).map(index => replay.history.drops[index].change.line)
 }
 
 // The lines of the edits that led to the first collision.
 fn cause_lines(rows: [Row], session: Str) -> List<Int> {
   replay = replayed(rows, session)
-  replay.lines_behind(replay.collisions[0])
+  lines_behind(replay, replay.collisions[0])
 }
 
 expect cause_lines([], crowding(53)) == List.filled_by(52, at => at + 3)
@@ -79,7 +80,7 @@ test "edits are still causes once their gap has joined an old tie" {
   rows = floats_apart([("A", 0), ("X", 9), ("M", 0), ("Z", 8)])
   narrowing = "add b after M\nadd c after M\nadd d after M\n"
   replay = replayed(rows, narrowing + "move X after A\nremove M\nadd y after X")
-  expect replay.collisions.map(collision => replay.lines_behind(collision)) == [[], [1, 2, 3]]
+  expect replay.collisions.map(collision => lines_behind(replay, collision)) == [[], [1, 2, 3]]
 }
 
 test "one late drop in a small gap doesn't hide the edits that used up the wide one beside it" {
@@ -98,7 +99,9 @@ test "no edit is blamed for an overflow" {
 test "each collision has the causes that the model gives it" {
   session = crowded.session(each(0..300), crowded.mixed, each(Spacing.all))
   replay = replayed(session.rows, session.text())
-  expect replay.collisions.map(collision => (collision.change.line, replay.lines_behind(collision)))
+  expect replay.collisions.map(
+    collision => (collision.change.line, lines_behind(replay, collision))
+  )
     == session.model.collisions.map(
       collision => (collision.line, collision.causes.map(cause => cause.change.line))
     )
@@ -126,7 +129,7 @@ test "while notes are only added, the causes are just the edits that made the ga
       if after < before { narrowing.push(line) }
     }
 
-    expect replay.lines_behind(collision) == narrowing
+    expect lines_behind(replay, collision) == narrowing
   }
 }
 
@@ -177,27 +180,6 @@ table Start | position: F64 {
   four_up   | 1.0000000000000009
   large     | 1e20
   huge      | 1.7e308
-}
-
-type Pick = Int where 0 <= it < 6
-type Side = first | last | after | before
-data Gesture { verb: Verb, note: Pick, side: Side, anchor: Pick }
-
-fn Gesture.as_edit(self, line: Int) -> Edit {
-  spot: Spot = match @side {
-    :first => :first(none)
-    :last => :last(none)
-    :after => :after("{@anchor}")
-    :before => :before("{@anchor}")
-  }
-
-  action: Action = match @verb {
-    :add => :add(spot)
-    :move => :move(spot)
-    :remove => :remove
-  }
-
-  Edit { line, id: "{@note}", action }
 }
 
 test "a replay agrees with a simple model" (starts: [Start; 4], gestures: List<Gesture>) {
