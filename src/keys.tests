@@ -51,28 +51,6 @@ test "there's room between any two short keys, and beyond them" {
   }
 }
 
-test "5,000 notes in a row stay short, at an end or in a gap" {
-  var last = key("n"), first = key("n"), rising = key("b"), falling = key("c")
-  for _ in 0..5000 {
-    last = between(last, none)
-    first = between(none, first)
-    rising = between(rising, key("c"))
-    falling = between(key("b"), falling)
-    expect last.letters.size <= 5 and first.letters.size <= 6
-    expect rising.letters.size <= 6 and falling.letters.size <= 7
-  }
-}
-
-test "a zigzag into one gap adds a letter for every four notes" {
-  var low = key("b"), high = key("c")
-  for _ in 0..500 {
-    low = between(low, high)
-    high = between(low, high)
-  }
-
-  expect high.letters.size == 1 + 1000 / 4
-}
-
 expect spread(0).is_empty()
 expect spread(3).map(made => "{made}") == ["f", "n", "v"]
 
@@ -81,20 +59,6 @@ test "spread keys rise, and take another letter only when they need one" {
   texts = spread(count).map(made => "{made}")
   expect texts.size == count and texts.all(text => text.size == width)
   expect texts.is_sorted() and Set.of(texts).size == count
-}
-
-test "a zigzag grows no faster where a counter has just begun" {
-  all = short_keys()
-  starts_up = each(true, false)
-  for at in 1..all.size {
-    var low = all[at - 1], high = all[at], goes_up = starts_up
-    for _ in 0..200 {
-      if goes_up { low = between(low, high) } else { high = between(low, high) }
-      goes_up = not goes_up
-    }
-
-    expect high.letters.size <= 12 + 200 / 4
-  }
 }
 
 // A dash stands for a note with no key.
@@ -128,6 +92,24 @@ fn sizes_made(previous: Str, next: Str, turns: Str) -> List<Int> {
   }
 
   sizes
+}
+
+test "5,000 notes in a row stay short, at an end or in a gap" {
+  (previous, next, turn, limit) =
+    each(("n", "", "v", 5), ("", "n", "^", 6), ("b", "c", "v", 6), ("b", "c", "^", 7))
+  expect sizes_made(previous, next, turn.repeat(5000)).all(size => size <= limit)
+}
+
+test "a zigzag into one gap adds a letter for every four notes" {
+  expect sizes_made("b", "c", "v^".repeat(500)).last() == 1 + 1000 / 4
+}
+
+test "a zigzag grows no faster where a counter has just begun" {
+  all = short_keys()
+  turns = each("v^", "^v").repeat(100)
+  for at in 1..all.size {
+    expect sizes_made("{all[at - 1]}", "{all[at]}", turns).all(size => size <= 12 + 200 / 4)
+  }
 }
 
 test "the counter after a run of z's is as long as the run" {
