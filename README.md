@@ -1,113 +1,59 @@
 # Room Between Two Notes
 
-`room` replaces the floating-point positions of hand-ordered notes with text keys that always leave
-room between neighbors. It converts existing positions, and replays an editing session through both
-the new keys and the app's older Rust function (src/old_app.rs), to find the moves that made the old
-positions collide.
+A notes app can keep notes in a hand-made order by giving each one a floating-point position. A note
+that's dragged between two others gets the position halfway between theirs. After enough drags the
+numbers run out of precision, two notes tie, and one of them can show in the wrong place.
 
-Build it with `stet build`, which needs cargo 1.85 or later. That writes the program to tmp/main,
-and tmp/main.foreign has to stay beside it.
+This program, `room`, replaces those positions with text keys that always leave room between
+neighbors. It converts the positions that you have. It can also replay an editing session through
+both the new keys and the app's older Rust function (src/old_app.rs), to find the moves that made
+the old positions collide.
 
-## Make a key
-Leave out `--after` for the top of the list, and `--before` for the bottom.
+The main rules are [proved](#whats-proved): there's always room for a new key, and conversion keeps
+the old order. Reading files, printing and the Rust function are [only tested](#whats-only-tested).
 
-    $ tmp/main between --after b --before c
-    bn
+Build the program with `stet build`, which needs cargo 1.85 or later. That writes it to tmp/main,
+and tmp/main.foreign has to stay beside it. Run the examples below from this folder.
 
-A key is letters from a to z, and never ends in a. Sort keys by their bytes, and not by a language's
-rules. A key's size has no limit, so don't store it in a column that has one.
+## Convert an export
+Export your notes as CSV with the columns `id` and `position`, the oldest note first. `convert`
+prints a key for each note, from the top of the list down.
 
-How fast keys grow depends on the two notes that the drops start between, or the one at an end. Let R
-be the most a's, or z's, that either one's key has in a row. Each drop here is beside the one before.
-
-| Drops | Letters that they can add to the longer of those keys |
-|-|-|
-| One | R, or 1 if R is 0 |
-| Up to 100,000 in one direction, at an end or in a gap | 8 if R is 3 or less, and otherwise 2R + 2 |
-| A zigzag | one for every four drops, and R + 3 more |
-| Turning after every second drop | R/2 + 1 for each drop, and as many once more |
-
-So two drops below `zzzzzzzzzzzz` add 13 letters. R isn't only large in keys that were written by
-hand. A conversion of more than 15,625 notes can give four z's in a row, and drops make runs too. So
-when the pattern changes, take R from the new neighbors. After 321 drops in one direction it can be
-2, and 1,000 that turn after every second drop can then add 1,500 letters. For other patterns, only
-the first limit holds, drop by drop.
-
-## Convert positions
-The input is CSV with the columns `id` and `position`. Notes that tie stay in the order of their
-rows, so export the oldest first. It needn't end in a newline. A file named `-` is standard input,
-here and in a replay.
-
+    $ cat examples/positions.csv
+    id,position
+    milk,1024
+    bread,1024.0000000000009
+    tea,2048
+    rice,2048
     $ tmp/main convert examples/positions.csv
+    room: examples/positions.csv:5: rice ties with tea (line 4). If the export rounded its positions, the order may be wrong
     id,key
     milk,e
     bread,k
     tea,q
     rice,w
 
-**Export every digit of the positions.** Crowded notes tie once their positions are rounded, and then
-convert in the order of their rows, which may not be the order that you saw. `sqlite3 -csv` rounds to
-15 digits, which can take just 47 drops below one note. This keeps every digit:
+The first line is a warning on standard error. Tea and rice have the same position, so they stay in
+the order of their rows. That's right if they really tied, so see that your export
+[has every digit](#export-every-digit) before you convert real notes.
 
-    $ sqlite3 -csv -header notes.db "select id, printf('%!.20e', position) as position
-        from notes order by rowid" > notes.csv
-
-That writes a NULL as 0, so see that every note has a position. `quote(position) as position` keeps
-a NULL, but in SQLite 3.40 it gets the last digit wrong for about one position in 100,000.
-
-The file can't tell a rounded tie from a real one, so a tie changes neither the output nor the exit
-code. But unless they refuse the run, `convert` and `replay --from` warn on standard error of the
-topmost two notes that tie, in the first list that has a tie.
-
-    room: notes.csv:3: milk ties with bread (line 2). If the export rounded its positions, the order may be wrong
-
-## Convert again, keeping stored keys
-Give `convert` the column where you stored the keys. A note with a key there keeps it, and one whose
-cell is empty gets a new one. Here jam was made after the first conversion.
-
-    $ cat examples/stored.csv
-    id,position,key
-    milk,1024,e
-    bread,2048,k
-    tea,3072,q
-    rice,4096,w
-    jam,2560,
-    $ tmp/main convert examples/stored.csv --keep key
-    id,key
-    milk,e
-    bread,k
-    jam,n
-    tea,q
-    rice,w
-
-Empty cells are filled from the top of the list down, each with what `between` prints for the key
-just above it and the next kept key below. A list with no key at all converts as it does without
-`--keep`. With `--by` (below), this goes list by list, and different lists may use the same keys. A
-cell that's neither empty nor exactly a key refuses the export. `replay` doesn't take `--keep`.
-
-**If you drag a note in the old app, empty its key before you convert again.** Its stored key may no
-longer fit its place, or may repeat one in its new list. Keeping that key would change the order
-that you saw, and `convert` never replaces one, so it prints no keys and exits with 2. It names the
-fewest notes whose keys you have to empty, list by list and from the top down.
-
-    room: notes.csv:5: empty the key of rice, since w doesn't fit its place
-
-**A named note needn't be the one that you dragged.** The export doesn't say which that was. Where
-several choices are as small, `convert` keeps the key of the highest note on which they differ. So if
-you drag a note up one place, it's the note that it passed that's named. Refusing a million shuffled
-keys takes about two seconds.
+Store the keys, and sort by their bytes, and not by a language's rules. A key's size has no limit,
+so don't store it in a column that has one.
 
 ## Replay a session
-Each line of a session is `add NOTE SPOT`, `move NOTE SPOT` or `remove NOTE`, where SPOT is `first`,
-`last`, `after NOTE` or `before NOTE`. Quotes and `#` comments work as in a shell. Without `--from`,
-the list starts empty. `--keys` prints the final keys in place of the report.
+A session is a file with one edit on each line: `add NOTE SPOT`, `move NOTE SPOT` or `remove NOTE`.
+SPOT is `first`, `last`, `after NOTE` or `before NOTE`. Quotes and `#` comments work as in a shell.
+`replay` makes each edit in both versions, and reports where the old one went wrong.
 
-Lines end in LF or CRLF, and the last needn't end at all. Any other CR refuses the session, even in a
-comment, unless it's inside quotes in a word. The message counts lines by their LFs. Quotes can open
-in the middle of a word, so a CR between two apostrophes is part of an id, and not a line end.
-`add Ann's first`, a CR and `add Bob's last` make one edit.
-
+    $ cat examples/session.txt
+    # Milk stays on top, and the notes below it keep changing places.
+    move tea after milk
+    add jam last
+    move bread after milk
+    move tea after milk
+    move rice after milk
     $ tmp/main replay examples/session.txt --from examples/positions.csv
+    room: examples/positions.csv:5: rice ties with tea (line 4). If the export rounded its positions, the order may be wrong
     Replayed 5 edits, leaving 5 notes.
 
     Collision at line 5: move tea after milk
@@ -131,34 +77,90 @@ A *collision* is an old position that isn't strictly between its neighbors'. The
 if the note then shows in the wrong place. The old version stops at its first wrong order, and the
 keys go on to the end of the session.
 
-Only one of the two files can be standard input, so any two of `-`, `/dev/stdin` and `/dev/fd/0` are
-refused. Other names for it, such as `/proc/self/fd/0` or a link, aren't recognized. With one of
-those, the export can use up the input, and leave the session empty.
+Without `--from`, the list starts empty. `--keys` prints the final keys in place of the report.
 
-The exit code is 1 if the old version showed a wrong order, 2 for bad input, 3 if output was lost,
-and otherwise 0.
+## Make one key
+`between` prints the key for a note that's dropped between two others. Leave out `--after` for the
+top of the list, and `--before` for the bottom. A key is letters from a to z, and never ends in a.
 
-Converting a million notes takes about a second. An edit takes time in proportion to the list:
-100,000 random moves take about 6 seconds among 10,000 notes, and 80 among 100,000.
+    $ tmp/main between --after b --before c
+    bn
+
+## Convert again, keeping stored keys
+With `--keep`, give `convert` the column where you stored the keys. A note with a key there keeps
+it, and one whose cell is empty gets a new one. Here jam was made after the first conversion.
+
+    $ cat examples/stored.csv
+    id,position,key
+    milk,1024,e
+    bread,2048,k
+    tea,3072,q
+    rice,4096,w
+    jam,2560,
+    $ tmp/main convert examples/stored.csv --keep key
+    id,key
+    milk,e
+    bread,k
+    jam,n
+    tea,q
+    rice,w
+
+Empty cells are filled from the top of the list down, each with what `between` prints for the key
+just above it and the next stored key below. A list with no key at all converts as it does without
+`--keep`. A cell that's neither empty nor exactly a key refuses the export. `replay` doesn't take
+`--keep`, and ignores stored keys.
+
+**If you drag a note in the old app, empty its key before you convert again.** Its stored key may no
+longer fit its place, or may repeat one in its new list. Keeping that key would change the order
+that you saw, and `convert` never replaces one, so it refuses the whole export. It names the fewest
+notes whose keys you have to empty, list by list and from the top down. Here rice was dragged to the
+top.
+
+    $ cat examples/dragged.csv
+    id,position,key
+    milk,1024,e
+    bread,2048,k
+    tea,3072,q
+    rice,0,w
+    $ tmp/main convert examples/dragged.csv --keep key
+    room: examples/dragged.csv:5: empty the key of rice, since w doesn't fit its place
+
+**A named note needn't be the one that you dragged.** The export doesn't say which that was. Where
+several choices are as small, `convert` keeps the key of the highest note on which they differ. So
+if you drag a note up one place, it's the note that it passed that's named.
 
 ## Keep lists apart
-If the export has several lists in one table, give `convert` or `replay` the column that names each
-note's list. The empty name is a list too, and ids have to be unique across all lists. A list exists
-from its first row or mention, even once it's emptied, and lists are printed in that order.
+If the export has several lists in one table, use `--by` to give `convert` or `replay` the column
+that names each note's list.
 
+    $ cat examples/notebooks.csv
+    id,notebook,position
+    milk,home,1024
+    plan,work,1024
+    tea,home,2048
+    call,work,1024
     $ tmp/main convert examples/notebooks.csv --by notebook
+    room: examples/notebooks.csv:5: call ties with plan (line 3). If the export rounded its positions, the order may be wrong
     id,list,key
     milk,home,h
     tea,home,t
     plan,work,h
     call,work,t
 
-With `--by`, SPOT may also be `first in LIST` or `last in LIST`, which starts the list if it's new.
-`in ""` is the list with the empty name. `after NOTE` and `before NOTE` put the note in that note's
-list. A bare `first` or `last` keeps a moved note in its list, and is a bad line for `add`. Without
-`--from`, there are no lists at first. `--keys` prints `id,list,key`.
+Ids have to be unique across all lists. Different lists may use the same keys, and `--keep` goes
+list by list. The empty name is a list too. A list exists from its first row or mention, even once
+it's emptied, and lists are printed in that order.
 
+In a session with `--by`, SPOT may also be `first in LIST` or `last in LIST`, which starts the list
+if it's new. `in ""` is the list with the empty name. `after NOTE` and `before NOTE` put the note in
+that note's list. A bare `first` or `last` keeps a moved note in its list, and is a bad line for
+`add`. Without `--from`, there are no lists at first. `--keys` prints `id,list,key`.
+
+    $ cat examples/notebooks.txt
+    move tea first in "some day"
+    move milk after plan
     $ tmp/main replay examples/notebooks.txt --from examples/notebooks.csv --by notebook
+    room: examples/notebooks.csv:5: call ties with plan (line 3). If the export rounded its positions, the order may be wrong
     Replayed 2 edits, leaving 4 notes in 3 lists.
 
     List work:
@@ -176,9 +178,76 @@ list. A bare `first` or `last` keeps a moved note in its list, and is a bad line
 
 Only lists that had a collision are shown, and places are counted within each. The old version stops
 list by list. Notes still enter and leave a stopped list, and one that leaves is judged in its new
-list like any other. The exit code is 1 if any list showed a wrong order.
+list like any other.
 
-100,000 edits on a million notes in 50,000 lists take about a second, and 450 MB.
+## Exit codes
+These are the same for every command.
+
+| Code | Meaning |
+|-|-|
+| 0 | The command did its job, even if it warned of a tie. |
+| 1 | `replay` did its job, and the old version showed a wrong order in at least one list. |
+| 2 | The command line or an input was refused, or tmp/main.foreign is missing. No keys or report are printed. |
+| 3 | The keys or the report couldn't be written in full, as on a full disk or a closed pipe. |
+| 101 | The helper process that runs the Rust function was killed during a replay, so there's no report. A bug in the program gives this too, as does `--help` on a full disk. |
+
+## Limits and fine points
+### Export every digit
+Crowded notes tie once their positions are rounded. They then convert in the order of their rows,
+which may not be the order that you saw. `sqlite3 -csv` rounds to 15 digits, which can take just 47
+drops below one note. The first command here makes a sample database, and the second exports it with
+every digit.
+
+    $ sqlite3 tmp/notes.db < examples/notes.sql
+    $ sqlite3 -csv -header tmp/notes.db "select id, printf('%!.20e', position) as position from notes order by rowid" > tmp/notes.csv
+    $ tmp/main convert tmp/notes.csv
+    id,key
+    milk,h
+    bread,t
+
+That export writes a NULL as 0, so see that every note has a position. `quote(position) as position`
+keeps a NULL, but in SQLite 3.40 it gets the last digit wrong for about one position in 100,000.
+
+The file can't tell a rounded tie from a real one, so a tie changes neither the output nor the exit
+code. But unless they refuse the run, `convert` and `replay --from` warn of the topmost two notes
+that tie, in the first list that has a tie.
+
+### Line ends
+A session's lines end in LF or CRLF. The last line of a session or an export needn't end at all. Any
+other CR refuses the session, even in a comment, unless it's inside quotes in a word. The message
+counts lines by their LFs.
+
+Quotes can open in the middle of a word, as in a shell. So a CR between two apostrophes is part of
+an id, and not a line end. `add Ann's first`, a CR and `add Bob's last` make just one edit.
+
+### Standard input
+A file named `-` is standard input. Only one of a replay's two files can be standard input, so any
+two of `-`, `/dev/stdin` and `/dev/fd/0` are refused. Other names for it, such as `/proc/self/fd/0`
+or a link, aren't recognized. With one of those, the export can use up the input, and leave the
+session empty.
+
+### How long keys get
+How fast keys grow depends on the two notes that the drops start between, or the one at an end. Let R
+be the most a's, or z's, that either one's key has in a row. Each drop here is beside the one before.
+
+| Drops | Letters that they can add to the longer of those keys |
+|-|-|
+| One | R, or 1 if R is 0 |
+| Up to 100,000 in one direction, at an end or in a gap | 8 if R is 3 or less, and otherwise 2R + 2 |
+| A zigzag | one for every four drops, and R + 3 more |
+| Turning after every second drop | R/2 + 1 for each drop, and as many once more |
+
+So two drops below `zzzzzzzzzzzz` add 13 letters. R isn't only large in keys that were written by
+hand. A conversion of more than 15,625 notes can give four z's in a row, and drops make runs too. So
+when the pattern changes, take R from the new neighbors. After 321 drops in one direction it can be
+2, and 1,000 that turn after every second drop can then add 1,500 letters. For other patterns, only
+the first limit holds, drop by drop.
+
+### Speed
+Converting a million notes takes about a second, and refusing a million shuffled keys takes about
+two. An edit takes time in proportion to its list: 100,000 random moves take about 6 seconds among
+10,000 notes, and 80 among 100,000. On a million notes in 50,000 lists, 100,000 edits take about a
+second, and 450 MB.
 
 ## What's proved
 The proofs start once the files have been read, and stop before anything is printed. Apart from
