@@ -255,72 +255,70 @@ making a key, they cover only calls that don't panic. *The old order* is by posi
 the order of the export's rows. That's what the user saw only if the export has the oldest first and
 every digit.
 
-Making keys and converting:
-- For any two keys in order, and at either end, making a key succeeds and gives a valid key that
-  sorts strictly between its neighbors.
-- No two notes that are read from an export share an id, and no edit makes two share one.
-- Conversion gives every note a key, and the keys sort in the old order.
-- If two notes of one list tie, a tie is found, and the two notes that are found really tie. Which
-  two they are, and printing the warning, are only tested.
+### Keys and conversion
+- **There's always room.** For any two keys in order, and at either end, making a key succeeds and
+  gives a valid key that sorts strictly between its neighbors.
+- **Conversion keeps the order.** Every note gets a key, and each list's keys sort in the old order.
+- **Lists convert independently.** Each gets just the keys that it would get alone, with `--keep` or
+  without.
+- **No tie is missed.** If two notes of one list tie, a tie is found, and it's a real one.
+- **Ids are unique.** No two notes that are read from an export share an id, and no edit makes two
+  share one.
 
-Converting with `--keep`:
-- Every note that has a key keeps it, and each list's keys sort in the old order.
-- Valid keys are refused just when two in one list are the same, or sort against the old order. Then
-  no list is converted.
-- If the keys that are picked for a refusal are emptied, their list converts, and no smaller choice
-  would do. That's proved of one list. That the refusal names just those notes, for every list, and
-  which of several equally small choices it takes, are only tested.
-- A list with no key at all gets the keys that it would without `--keep`.
-- In any other list, each new key is what `between` gives for the key just above it and the next
-  kept key below. That's proved of the step that fills the gaps. That `convert` hands on just those
-  new keys is only tested.
-- If a conversion's keys are stored and nothing else changes, not even the order of the rows,
-  converting again gives the same keys.
+### Stored keys
+- **No stored key changes.** With `--keep`, every note that has a key keeps it. A list with no key
+  at all gets the keys that it would without `--keep`.
+- **Gaps are filled by `between`.** In any other list, the step that fills the gaps makes each new
+  key from the key just above it and the next stored key below.
+- **Only keys that don't fit are refused.** Valid keys are refused just when two in one list are the
+  same, or sort against the old order. Then no list is converted.
+- **The fewest keys are picked to empty.** If those that are picked for a list are emptied, it
+  converts, and no smaller choice would do.
+- **Converting again changes nothing,** if a conversion's keys are stored and nothing else changes,
+  not even the order of the rows.
 
-Replaying:
-- A replay starts with all the notes that it's given, in the old order.
-- An edit is refused just when it names a missing note, adds one twice or puts one beside itself,
-  and then nothing changes.
-- Every other edit is made, even after the old version has stopped. Its note is then where it was
-  dropped, or gone if it was removed, and every other note keeps its key and order.
+### Edits
+- **A replay starts with every note** that it's given, in the old order. With `--by`, each starts in
+  the list that its row names, and no note is ever in two lists.
+- **Only a bad edit is refused.** That's one that names a missing note, adds one twice, puts one
+  beside itself or, with `--by`, adds one without saying to which list. Then nothing changes.
+- **Every other edit is made,** even after the old version has stopped. Its note is then in the list
+  and at the spot where it was dropped, or in no list if it was removed.
+- **Nothing else moves.** Every other note keeps its list, key and order, and no list is lost.
+  Nothing changes in a list that neither held the note nor receives it.
 
-Keeping lists apart with `--by`:
-- Every note starts in the list that its row names, and no note is ever in two lists.
-- Each list converts to just the keys that it would get alone, with `--keep` or without.
-- An edit is refused just for the reasons above, or if it adds a note without saying to which list,
-  and then nothing changes in any list.
-- After an edit, its note is in the list and at the spot where it was dropped, or in no list if it
-  was removed. No list is lost, and every other note keeps its list, key and order.
-- An edit changes nothing in a list that neither held its note nor receives it.
-
-Comparing the two versions, in each list and whatever position Rust returns:
-- Both versions have the same order until a note is recorded as wrongly ordered, which never happens
-  without a collision. That first note is never replaced by a later one.
-- When a note is recorded as wrongly ordered, the two orders really differ. The keys have it in the
-  place where it's said to belong, and the old version has it in the place where it's said to show.
-- Until the old version stops, a drop is recorded as a collision unless its note shows in the right
-  place, strictly between its neighbors' positions. No other edit is, and no collision is lost.
-  With `--by`, this last rule is only tested.
+### The two versions
+These hold in each list, whatever position Rust returns.
+- **The versions agree until a note is recorded as wrongly ordered.** That never happens without a
+  collision, and that first note is never replaced by a later one.
+- **A wrong order is real.** The two orders differ. The keys have the note in the place where it's
+  said to belong, and the old version has it in the place where it's said to show.
+- **Without `--by`, the collisions are exact.** Until the old version stops, a drop is recorded as a
+  collision unless its note shows in the right place, strictly between its neighbors' positions. No
+  other edit is, and no collision is lost.
 
 ## What's only tested
-- The Rust function. That it never returns NaN is checked on every call.
-- That the old version asks Rust about the right neighbors and stores its answer, leaves the other
-  positions alone, and keeps each note's age for ties. It's compared with a separate model.
-- The edits that narrowed a gap. On sessions that are generated to collide often, they're compared
-  with the model's, both as recorded and as read back from the report. Where notes are only added,
-  they're also compared with the edits after which the gap was smaller. With moves and removals,
-  they're checked to account for all the room that was lost, except for a drop into a tie.
-- With `--by`, the order of the lists, a note's age and old position when it changes lists, each
-  list's collisions and their causes, and which list went wrong first. They're compared with a model
-  of several lists. That other lists don't slow an edit is tested on a million notes.
-- With `--keep`, reading the cells, the order of the lists, and the lines of a refusal. The whole
-  output is compared with a model that runs `between`, and with a second conversion. A refusal is
-  compared with a model that tries every choice, and its advice is followed.
-- That stored keys make no difference without `--keep`.
-- The limits on keys' sizes. They're tried on 40 drops between generated neighbors with long runs,
+- **Input and output.** Tests cover reading CSV and sessions, the command line, exit codes 0 to 3,
+  the examples above and all that's printed. They also check that the command hands every edit of a
+  session to the replay, as it was written and in order.
+- **The Rust function** has tests of its own. That it never returns NaN is checked on every call.
+- **The old version** is compared with a separate model. That checks that it asks Rust about the
+  right neighbors, stores its answer, leaves the other positions alone and keeps each note's age.
+- **The edits that narrowed a gap** are compared with the model's, on sessions that are generated to
+  collide often. Two other checks look only at positions, and ask whether those edits account for
+  the room that was lost. Neither covers every collision.
+- **A replay with `--by`** is compared with a model of several lists. That checks the order of the
+  lists, a note's age and old position when it changes lists, each list's collisions and their
+  causes, and which list went wrong first. That other lists don't slow an edit is tried on a million
+  notes.
+- **The output of `--keep`** is compared with a model that runs `between`, and with a second
+  conversion. Tests also check that stored keys make no difference without `--keep`.
+- **A refusal of stored keys** is compared with a model that tries every choice, and its advice is
+  followed. That checks that it names just the picked notes, for every list, and which of several
+  equally small choices it takes.
+- **Which tie is warned of** is compared with a model.
+- **The limits on keys' sizes** are tried on 40 drops between generated neighbors with long runs,
   and on 100,000 drops between a few chosen ones.
-- The storage figures, which are compared with the keys that `--keys` prints.
-- That a line end hides no edit. It's tried on generated sessions, and on every short mix of CRs,
+- **The storage figures** are compared with the keys that `--keys` prints.
+- **That a line end hides no edit** is tried on generated sessions, and on every short mix of CRs,
   quotes, backslashes and comments.
-- That the command hands every edit of a session to the replay, in order.
-- Reading CSV and sessions, the command line, exit codes, and all that's printed.
