@@ -27,6 +27,13 @@ pub fn Playback.new(take rows: List<Row>, has_lists: Bool) -> Playback {
 }
 
 pub fn Playback.apply(edit self, change: Edit) {
+  // A list on its own gets the whole edit. `Lists.apply` claims as much of several.
+  claim if old @notes is :one_list(before) {
+    succeeds == before.board.allows(change.id, change.action)
+  }
+
+  claim if succeeds and @notes is :one_list(replay) { replay.board.shows(change.id, change.action) }
+
   // A new note is younger than every row, and than the notes of earlier edits.
   new_serial = @row_count + @edit_count
   match edit @notes {
