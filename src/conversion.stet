@@ -51,12 +51,23 @@ pub fn converted(take rows: List<Row>) -> Board {
   }
 
   original = OldBoard.of(rows)
-  filled = keys.filled(original.notes.map(note => rows[note.serial].stored)) catch _ {
+  filled = keys.filled(stored_keys(rows, original)) catch _ {
     fail KeysDontFit { to_empty: rows_to_empty(rows).map(at => rows[at]) }
   }
 
   drop(rows)  // This lowers the peak of memory.
   Board.with_keys(original, filled)
+}
+
+// Each note's stored key, from the top down.
+fn stored_keys(rows: [Row], original: OldBoard) -> List<Key?> {
+  proved require original.notes.size == rows.size
+  proved require every note in original.notes { 0 <= note.serial < rows.size }
+  claim result == original.notes.map(note => rows[note.serial].stored)
+
+  // Visiting a million rows out of order is slow, and a first conversion needn't.
+  if rows.all(row => row.stored is none) { return List.filled(rows.size, none) }
+  original.notes.map(note => rows[note.serial].stored)
 }
 
 // The boards are by name, in the order that the lists began.
