@@ -22,9 +22,9 @@
 Reading the input:
 - Ids, lists' names and stored keys are read exactly, including case and spaces. Positions are
   compared as 64-bit floats, so -0 ties with 0, as do decimals that round alike.
-- An export is refused if a position isn't finite, an id is empty, a column that's read is missing
-  or there twice, or any of it isn't UTF-8. Its other columns are ignored, even if they share a
-  name, and aren't copied to the output.
+- An export is refused if a position isn't finite, an id is empty or repeated, a column that's read
+  is missing or there twice, or any of it isn't UTF-8. Its other columns are ignored, even if they
+  share a name, and aren't copied to the output.
 - `--by` and `--keep` can't name `id`, `position` or the same column, even if there's no export.
 - An export that's bad in another way is refused for that alone, and no key to empty is named.
 - The warning about a tie is about the export as it was read, whatever a session then does. It's
